@@ -1,0 +1,15 @@
+# Notes
+
+## Open questions about the spec
+- **What boots when both slots are used up?** Nothing is chosen, and the command says so. Trying a slot that was given up on would be the other choice.
+- **Which slot boots when both have tries?** Slot a. The spec has no "active" slot, so b is only a fallback.
+- **How many is "a few" failed boots?** Three, unless the chip is made with another number.
+- **What does a torn erase leave?** Some of the spent bits set again, the others weak, and the set bits as they were. So it never costs a try. On a real chip that clears a whole block before it erases it, it could.
+
+## Rules that must always hold
+1. A bit that reads as neither cleanly set nor cleanly cleared counts as a spent attempt.
+2. The attempts counted for a slot never go down, except through an erase of its block.
+3. No write ever asks the chip to turn a zero back into a one.
+4. A slot whose tries are used up is never chosen while the other slot still has tries.
+5. No slot boots until its attempt is on the chip, so power cuts can't win it extra boots.
+6. A command that's killed, or that runs beside another, never loses an attempt that was reported.
