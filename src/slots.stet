@@ -1,0 +1,35 @@
+// The two slots' counters as they were last read from the chip, and the choice between them.
+import ./counter { Count, Tries }
+import ./flash { Block, Reading, block_count }
+
+pub table Slot | block: Block {
+  a            | 0
+  b            | 1
+}
+
+pub data Counters { tries: Tries, blocks: [Reading; block_count] }
+
+pub fn Counters.erased(tries: Tries) -> Counters {
+  Counters { tries, blocks: [flash.erased; block_count] }
+}
+
+pub fn Counters.attempts(self, slot: Slot) -> Count { counter.attempts(@blocks[slot.block]) }
+
+pub fn Counters.tries_left(self, slot: Slot) -> Count {
+  counter.tries_left(@blocks[slot.block], @tries)
+}
+
+// Returns the slot to boot, or none if both are used up.
+pub fn Counters.pick(self) -> Slot? {
+  // A slot that's used up is never chosen, and the device never gives up while it has a try.
+  claim if result is some(slot) { @attempts(slot) < @tries }
+  claim (result is none) == every slot: Slot { @attempts(slot) >= @tries }
+
+  // Slot b is only the fallback.
+  claim if @attempts(:a) < @tries { result == :a }
+
+  if @tries_left(:a) > 0 { :a } else if @tries_left(:b) > 0 { :b } else { none }
+}
+
+// Otherwise an attempt or a reset of one slot would count for both.
+claim Slot.a.block != Slot.b.block
