@@ -1,0 +1,99 @@
+// The firmware's side of the counters: the only code that reads or writes the chip.
+import ./counter
+import ./flash { Chip, Flash, NeedsErase, Power, PowerLost, Reading }
+import ./slots { Counters, Slot }
+
+// Why a step didn't happen, or didn't finish.
+pub type Stop = used_up(Slot) | nothing_to_boot | power_lost
+
+// `counters` is read again after each write, even one that was cut. It outlasts a power cut, as a
+// probe on the bench would, so that every read can be held to the one before it.
+pub type Device { chip: Chip, pub readonly counters: Counters }
+  claim every pub method { @counters.tries == old @counters.tries }
+
+  // A slot's count only goes down through an erase of its own block.
+  claim every pub method {
+    every slot: Slot {
+      @counters.attempts(slot) >= (old @counters).attempts(slot)
+        or Flash.erase(block: slot.block) called
+    }
+  }
+
+pub fn Device.new(saved: Counters) -> Device {
+  claim result.counters.tries == saved.tries
+  claim every slot: Slot { result.counters.attempts(slot) >= saved.attempts(slot) }
+
+  var device = Device { chip: Chip.holding(saved.blocks), counters: saved }
+  device.read(:a)
+  device.read(:b)
+  device
+}
+
+// Records one attempt. The slot may only boot if this succeeds.
+pub fn Device.attempt(edit self, slot: Slot, power: Power) {
+  claim if succeeds { (old @counters).attempts(slot) < @counters.tries }
+  claim if succeeds { @counters.attempts(slot) > (old @counters).attempts(slot) }
+  claim if fails {
+    Flash.program failed PowerLost {} or @counters.tries_left(slot) == 0
+  }
+
+  claim Flash.erase never called
+
+  @read(slot)
+  if @counters.tries_left(slot) == 0 { fail Stop.used_up(slot) }
+
+  word = counter.next_word(@counters.blocks[slot.block])
+  @chip.program(slot.block, word, power) catch failure {
+    match failure {
+      NeedsErase(_) => panic("the chip refused a word that only clears bits")
+      PowerLost(_) => {
+        @read(slot)
+        fail Stop.power_lost
+      }
+    }
+  }
+
+  @read_expecting(slot, spent: ~word)
+  proof counter.count_never_falls(Reading { set: word, cleared: 0 }, @counters.blocks[slot.block])
+}
+
+// Picks a slot and records its attempt, as a bootloader does before it jumps there.
+pub fn Device.boot(edit self, power: Power) -> Slot {
+  claim if succeeds { (old @counters).pick() == result }
+  claim if succeeds {
+    @counters.attempts(result) > (old @counters).attempts(result)
+  }
+
+  claim Flash.erase never called
+
+  slot = @counters.pick() else fail Stop.nothing_to_boot
+  @attempt(slot, power)
+  slot
+}
+
+// Gives a slot all its tries back, after a good boot.
+pub fn Device.reset(edit self, slot: Slot, power: Power) {
+  claim before Flash.erase(_, block, _) { block == slot.block }
+
+  @chip.erase(slot.block, power) catch PowerLost {} {
+    @read_expecting(slot, spent: 0)
+    fail Stop.power_lost
+  }
+
+  @read_expecting(slot, spent: 0)
+}
+
+// Reads a block that hasn't been erased since it was last read.
+fn Device.read(edit self, slot: Slot) {
+  claim every each_slot: Slot {
+    @counters.attempts(each_slot) >= (old @counters).attempts(each_slot)
+  }
+
+  spec earlier = @counters.blocks[slot.block]
+  @read_expecting(slot, spent: ~@counters.blocks[slot.block].set)
+  proof counter.count_never_falls(earlier, @counters.blocks[slot.block])
+}
+
+fn Device.read_expecting(edit self, slot: Slot, spent: u32) {
+  @counters.blocks[slot.block] = @chip.read(slot.block, spent)
+}

@@ -1,0 +1,75 @@
+// These tests drive the real C simulator.
+import sim
+import tasks
+import ./counter { Tries }
+
+fn Device.left(self) -> (Int, Int) { (@counters.tries_left(:a), @counters.tries_left(:b)) }
+
+test "each attempt costs one try, with no erase, until the slot is used up" {
+  tries = each(1, 3, 32)
+  var device = Device(Counters.erased(tries))
+  for spent in 1..=tries {
+    device.attempt(:b, :steady)
+    expect device.left() == (tries, tries - spent)
+  }
+
+  expect device.attempt(:b, :steady) fails Stop.used_up(:b)
+  expect Flash.program.calls.size == tries and Flash.erase never called
+}
+
+test "an attempt is spent once its write has begun" {
+  (power, left) = each<(Power, Int)>((:cut_before, 3), (:cut_halfway, 2), (:cut_after, 2))
+  var device = Device(Counters.erased(3))
+  expect device.attempt(:a, power) fails Stop.power_lost
+  expect device.left() == (left, 3)
+
+  device.attempt(:a, :steady)
+  expect device.left() == (left - 1, 3)
+}
+
+test "a device whose every write is torn still gives up on both slots" {
+  var device = Device(Counters.erased(3))
+  for _ in 0..6 { expect device.boot(:cut_halfway) fails Stop.power_lost }
+  expect device.boot(:steady) fails Stop.nothing_to_boot
+}
+
+test "a reset gives back one slot's tries, or some of them if it's torn" {
+  var device = Device(Counters.erased(4))
+  for slot in [Slot.a, :a, :a, :a, :b] { expect device.boot(:steady) == slot }
+
+  expect device.reset(:a, :cut_before) fails Stop.power_lost
+  expect device.left() == (0, 3)
+  expect device.reset(:a, :cut_halfway) fails Stop.power_lost
+  expect device.left() == (2, 3)
+  device.reset(:a, :steady)
+  expect device.left() == (4, 3)
+}
+
+test "whatever the chip held, a slot boots exactly as often as it has tries" (saved: Counters) {
+  var device = Device(saved)
+  for slot in Slot.all {
+    for _ in 0..saved.tries_left(slot) { expect device.boot(:steady) == slot }
+  }
+
+  expect device.boot(:steady) fails Stop.nothing_to_boot
+}
+
+test "a chip that forgets a cleared or torn bit stops the device" {
+  sim.allow_panics(1)
+  power = each(Power.steady, :cut_halfway)
+  expect tasks.isolated(() => {
+    var device = Device(Counters.erased(3))
+    device.attempt(:a, power) catch Stop.power_lost {}
+    device.chip = Chip.holding(Counters.erased(3).blocks)
+    device.attempt(:a, :steady) catch _ {}
+  }) fails tasks.StopReport { reason: :panic, .. }
+}
+
+test "a chip that reports a write without making it stops the device" {
+  sim.allow_panics(1)
+  Flash.program.answer_next(())
+  expect tasks.isolated(() => {
+    var device = Device(Counters.erased(3))
+    device.attempt(:a, :steady) catch _ {}
+  }) fails tasks.StopReport { reason: :panic, .. }
+}
