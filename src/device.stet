@@ -6,6 +6,16 @@ import ./slots { Counters, Slot }
 // Why a step didn't happen, or didn't finish.
 pub type Stop = used_up(Slot) | nothing_to_boot | power_lost
 
+pub Stop is Shown {
+  fn text(self) -> LogLine {
+    match self {
+      :used_up(slot) => "slot {slot.name} has no tries left"
+      :nothing_to_boot => "neither slot has tries left"
+      :power_lost => "power lost"
+    }
+  }
+}
+
 // `counters` is read again after each write, even one that was cut. It outlasts a power cut, as a
 // probe on the bench would, so that every read can be held to the one before it.
 pub type Device { chip: Chip, pub readonly counters: Counters }

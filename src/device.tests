@@ -1,7 +1,6 @@
 // These tests drive the real C simulator.
 import sim
 import tasks
-import ./counter { Tries }
 
 fn Device.left(self) -> (Int, Int) { (@counters.tries_left(:a), @counters.tries_left(:b)) }
 

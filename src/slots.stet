@@ -1,4 +1,5 @@
 // The two slots' counters as they were last read from the chip, and the choice between them.
+import json { Json }
 import ./counter { Count, Tries }
 import ./flash { Block, Reading, block_count }
 
@@ -8,6 +9,8 @@ pub table Slot | block: Block {
 }
 
 pub data Counters { tries: Tries, blocks: [Reading; block_count] }
+
+pub Counters is Json { is_saved = true }
 
 pub fn Counters.erased(tries: Tries) -> Counters {
   Counters { tries, blocks: [flash.erased; block_count] }

@@ -1,0 +1,40 @@
+// The file that holds the simulated chip between commands.
+import file_changes
+import io
+import json
+import ./device { Device }
+import ./slots { Counters }
+
+pub data NotAChip { reason: json.Error }
+
+// Fails if the file exists, since replacing it would erase both counts.
+pub fn create(path: Path, counters: Counters) { io.save_new(path, encode(counters)) }
+
+// Returns a device whose changes aren't saved.
+pub fn open(path: Path) -> Device { Device(decode(io.read(path))) }
+
+// Runs `work` on the device, and returns its result once the chip is saved. If another command
+// saves first, it starts again from that command's chip, so `work` must only change the device.
+// If `work` fails, nothing is saved.
+pub fn change<T: Owned, E>(path: Path, work: fn(edit Device) -> T fails E) -> T {
+  loop {
+    snapshot = file_changes.snapshot(path)
+    contents = snapshot.bytes else fail io.error(path, :missing)
+    var device = Device(decode(contents))
+    outcome = work(edit device)
+    snapshot.replace_if_unchanged(
+      path,
+      encode(device.counters),
+    ) catch io.Error { reason: :changed, .. } {
+      continue
+    }
+
+    return outcome
+  }
+}
+
+fn encode(counters: Counters) -> Text { json.encode(counters) + "\n" }
+
+fn decode(contents: [u8]) -> Counters {
+  json.decode_saved<Counters>(contents) catch reason { fail NotAChip { reason } }
+}

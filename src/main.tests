@@ -1,0 +1,99 @@
+// These tests run the real main, with the real C simulator, on a simulated machine.
+import server/scenarios { CommandResult, check_all_or_nothing, check_concurrent }
+import server/scenarios { read_file, run_command, write_file }
+
+// Runs a test's commands on a machine where the file "chip" is a new chip with two tries a slot.
+fn with_chip(scene: fn()) {
+  scenarios.run(main, autostart: false, () => {
+    expect run_command("chip init --tries 2") == CommandResult {}
+    scene()
+  })
+}
+
+fn printed(line: Str) -> CommandResult { CommandResult { stdout: "{line}\n" } }
+
+fn refused(exit_code: u8, message: Str) -> CommandResult {
+  CommandResult { exit_code, stderr: "bootcount: {message}\n" }
+}
+
+test "the counts last from command to command" with scenarios {
+  with_chip(() => {
+    expect run_command("chip tries a") == printed("2")
+    expect run_command("chip pick") == printed("a")
+    expect run_command("chip attempt a") == printed("1")
+    expect run_command("chip boot") == printed("a")
+    expect run_command("chip attempt a") == refused(1, "slot a has no tries left")
+    expect run_command("chip pick") == printed("b")
+    expect run_command("chip boot") == printed("b")
+    expect run_command("chip attempt b") == printed("0")
+    expect run_command("chip pick") == refused(1, "neither slot has tries left")
+    expect run_command("chip boot") == refused(1, "neither slot has tries left")
+    expect run_command("chip reset b") == printed("2")
+    expect run_command("chip tries a") == printed("0")
+    expect run_command("chip pick") == printed("b")
+  })
+}
+
+test "init gives three tries unless it's told, and never replaces a chip" with scenarios {
+  with_chip(() => {
+    expect run_command("other init") == CommandResult {}
+    expect run_command("other tries b") == printed("3")
+
+    expect run_command("chip attempt a") == printed("1")
+    expect run_command("chip init") == refused(2, "\"chip\": it already exists")
+    expect run_command("chip tries a") == printed("1")
+  })
+}
+
+test "a wrong command line or a missing chip changes nothing" with scenarios {
+  with_chip(() => {
+    for arguments in ["new init --tries 0", "new init --tries 33", "chip attempt c", "chip"] {
+      expect run_command(arguments).exit_code == 2
+    }
+
+    expect run_command("new pick") == refused(2, "\"new\": no such file or folder")
+    expect run_command("new boot") == refused(2, "\"new\": no such file or folder")
+    expect read_file("new") is none
+  })
+}
+
+test "a damaged chip file is refused, and left as it is" with scenarios {
+  contents = each(
+    "",
+    `{"tries":3}`,
+    `{"tries":0,"blocks":[{"set":1,"cleared":0},{"set":1,"cleared":0}]}`,
+    `{"tries":3,"blocks":[{"set":1,"cleared":1},{"set":1,"cleared":0}]}`,
+    `{"tries":3,"blocks":[{"set":1,"cleared":0}]}`,
+  )
+  with_chip(() => {
+    write_file("chip", contents)
+    outcome = run_command("chip {each("pick", "reset a")}")
+    expect outcome.exit_code == 2 and outcome.stderr.contains("isn't a chip file")
+    expect read_file("chip") == contents
+  })
+}
+
+table Concurrent | arguments: Str {
+  attempt        | "chip attempt a"
+  boot           | "chip boot"
+  reset          | "chip reset a"
+  pick           | "chip pick"
+}
+
+test "two commands at once act as if one ran after the other" with scenarios {
+  set_time_limit(120s)
+  first = each(Concurrent.all)
+  second = each(Concurrent.all)
+  with_chip(() => {
+    expect run_command("chip attempt a") == printed("1")  // So they race for a's last try.
+    check_concurrent(first.arguments, second.arguments)
+  })
+}
+
+test "whatever fails, the chip file is the old one or the new one" with scenarios {
+  command = each("chip boot", "chip reset a")
+  with_chip(() => {
+    expect run_command("chip attempt a") == printed("1")
+    check_all_or_nothing(command, reads: ["chip tries a", "chip tries b"])
+  })
+}
