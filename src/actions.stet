@@ -47,3 +47,10 @@ pub fn Answer.value(self) -> Text {
     :chosen(slot) => "{slot.name}"
   }
 }
+
+pub fn Answer.description(self) -> Text {
+  match self {
+    :tries_left(count) => "{count.with_noun("try", "tries")} left"
+    :chosen(slot) => "slot {slot.name}"
+  }
+}

@@ -6,6 +6,7 @@ import ./chip_file
 import ./counter { Tries }
 import ./device { Stop }
 import ./flash { Flash }
+import ./script
 import ./slots { Counters, Slot }
 
 // No write asks the chip to turn a zero, or a weak bit, back into a one.
@@ -20,12 +21,13 @@ data Options {
 }
 
 type Command =
-  | init(Init)           // make a new, erased chip
+  | init(Init)  // make a new, erased chip
   | attempt(slot: Slot)  // record an attempt, and print the slot's tries left
-  | tries(slot: Slot)    // print a slot's tries left
-  | pick                 // print the slot to boot
-  | boot                 // pick a slot, record its attempt, and print it
-  | reset(slot: Slot)    // erase a slot's block after a good boot, and print its tries left
+  | tries(slot: Slot)  // print a slot's tries left
+  | pick  // print the slot to boot
+  | boot  // pick a slot, record its attempt, and print it
+  | reset(slot: Slot)  // erase a slot's block after a good boot, and print its tries left
+  | replay(script: cli.FileOrDash)  // run a script of those actions, with power cuts
 
 data Init {
   tries: Tries = 3,  // the attempts that each slot gets, from 1 to 32
@@ -46,6 +48,11 @@ fn run(chip: Path, command: Command) -> Text {
     :pick => perform(chip, :pick)
     :boot => perform(chip, :boot)
     :reset(slot) => perform(chip, :reset(slot))
+    :replay(file) => {
+      // The whole script is parsed first, so one with a mistake changes nothing.
+      steps = script.parse(io.reader_or_stdin(file.path()).read_all().utf8_lossy())
+      chip_file.change(chip, (edit device) => script.replay(edit device, steps))
+    }
   }
 }
 
@@ -66,6 +73,8 @@ fn main() -> u8 {
     return match e {
       Stop(stop) => io.report(1, "bootcount: {stop}")
       io.Error(error) => io.report(2, "bootcount: {error}")
+      script.InvalidLine(error) =>
+        io.report(2, "bootcount: line {error.line_number}: {error.problem.message}")
       chip_file.NotAChip(error) =>
         io.report(2, "bootcount: {options.chip} isn't a chip file: {error.reason}")
     }

@@ -73,6 +73,50 @@ test "a damaged chip file is refused, and left as it is" with scenarios {
   })
 }
 
+const torn_boots = """
+  # Both of a's tries are lost to power cuts.
+  boot cut before
+  boot cut halfway
+  tries a
+
+  attempt a cut after
+  attempt a cut halfway  # It's used up, so there's no write to cut.
+  boot
+  reset a cut halfway
+  pick
+  """
+
+const torn_boots_report = """
+  boot cut before        power lost                   a=11 b=11
+  boot cut halfway       power lost                   a=?1 b=11
+  tries a                1 try left                   a=?1 b=11
+  attempt a cut after    power lost                   a=00 b=11
+  attempt a cut halfway  slot a has no tries left     a=00 b=11
+  boot                   slot b                       a=00 b=01
+  reset a cut halfway    power lost                   a=1? b=01
+  pick                   slot a                       a=1? b=01
+  """
+
+test "a replay reports each step, and its torn bits last" with scenarios {
+  with_chip(() => {
+    write_file("script", torn_boots)
+    expect run_command("chip replay script") == printed(torn_boots_report)
+    expect run_command("chip tries a") == printed("1")
+    expect run_command("chip replay -", input: "attempt a\n")
+      == printed("attempt a              0 tries left                 a=00 b=01")
+    expect run_command("chip replay -", input: "") == CommandResult {}
+  })
+}
+
+test "a script with a mistake changes nothing" with scenarios {
+  with_chip(() => {
+    expect run_command("chip replay -", input: "boot\n\nreset c\n")
+      == refused(2, "line 3: expected slot a or b")
+    expect run_command("chip replay script") == refused(2, "\"script\": no such file or folder")
+    expect run_command("chip tries a") == printed("2")
+  })
+}
+
 table Concurrent | arguments: Str {
   attempt        | "chip attempt a"
   boot           | "chip boot"
@@ -91,8 +135,9 @@ test "two commands at once act as if one ran after the other" with scenarios {
 }
 
 test "whatever fails, the chip file is the old one or the new one" with scenarios {
-  command = each("chip boot", "chip reset a")
+  command = each("chip boot", "chip reset a", "chip replay script")
   with_chip(() => {
+    write_file("script", "boot cut halfway\nboot\n")
     expect run_command("chip attempt a") == printed("1")
     check_all_or_nothing(command, reads: ["chip tries a", "chip tries b"])
   })

@@ -22,6 +22,19 @@ pub fn Counters.tries_left(self, slot: Slot) -> Count {
   counter.tries_left(@blocks[slot.block], @tries)
 }
 
+// Draws a slot's bits from the lowest, with ? for a weak one. It shows one bit for each try, and
+// more if a higher bit is spent.
+pub fn Counters.bits(self, slot: Slot) -> Text {
+  Reading { set, cleared } = @blocks[slot.block]
+  var picture = ""
+  for bit in 0..max(@tries, flash.block_bits - (~set).leading_zeros()) {
+    mask = u32(1) << bit
+    picture.push(if (set & mask) != 0 { '1' } else if (cleared & mask) != 0 { '0' } else { '?' })
+  }
+
+  picture
+}
+
 // Returns the slot to boot, or none if both are used up.
 pub fn Counters.pick(self) -> Slot? {
   // A slot that's used up is never chosen, and the device never gives up while it has a try.

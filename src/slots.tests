@@ -15,3 +15,10 @@ test "a slot whose last try was torn is used up" {
   counters.blocks[0].cleared = 0b01
   expect counters.pick() == :b
 }
+
+test "the picture has a bit for each try, and hides no spent bit" {
+  var counters = with_spent(a: 0, b: 0b1001)
+  counters.blocks[1].cleared = 0b0001
+  expect counters.bits(:a) == "11" and counters.bits(:b) == "011?"
+  expect with_spent(a: 0x8000_0000, b: 0).bits(:a) == "1".repeat(31) + "0"
+}

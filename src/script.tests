@@ -1,0 +1,79 @@
+import ./counter { Tries }
+import ./slots { Counters }
+
+test "every step can be written and read back" (action: Action, power: Power) {
+  step = Step { action, power }
+  if action is :pick | :tries(_) and power != :steady {
+    expect parse(step.line()) fails InvalidLine { line_number: 1, problem: :nothing_to_cut }
+  } else {
+    expect parse(step.line()) == [step]
+  }
+}
+
+test "comments, blank lines, tabs and CR LF are allowed" {
+  expect parse("# start\r\n\r\n \tboot\tcut  after#late\r\n")
+    == [Step { action: :boot, power: :cut_after }]
+}
+
+test "a mistake is reported with its line" {
+  expect parse("pick\nattempt") fails InvalidLine { line_number: 2, problem: :unknown_action }
+  expect parse("attempt A") fails InvalidLine { line_number: 1, problem: :unknown_slot }
+  for line in ["boot a", "boot cut", "reset a cut after that"] {
+    expect parse(line) fails InvalidLine { line_number: 1, problem: :unknown_cut }
+  }
+}
+
+// A model with no bits and no chip, which just keeps each slot's tries left as a number.
+type Model { tries: Int, left: Map<Slot, Int> }
+
+fn Model.spend(edit self, slot: Slot, power: Power) {
+  if power != :cut_before { @left[slot] -= 1 }
+}
+
+fn Model.outcome(edit self, step: Step) -> Text {
+  next = Slot.all.first_where(slot => @left[slot] > 0)
+  match step.action {
+    :tries(slot) => @tries_text(slot)
+    :pick | :boot => {
+      slot = next else return "neither slot has tries left"
+      if step.action == :pick { return "slot {slot.name}" }
+      @spend(slot, step.power)
+      if step.power == :steady { "slot {slot.name}" } else { "power lost" }
+    }
+    :attempt(slot) => {
+      if @left[slot] == 0 { return "slot {slot.name} has no tries left" }
+      @spend(slot, step.power)
+      if step.power == :steady { @tries_text(slot) } else { "power lost" }
+    }
+    :reset(slot) => {
+      spent = @tries - @left[slot]
+      @left[slot] += match step.power {
+        :cut_before => 0
+        :cut_halfway => spent / 2
+        :steady | :cut_after => spent
+      }
+
+      if step.power == :steady { @tries_text(slot) } else { "power lost" }
+    }
+  }
+}
+
+fn Model.tries_text(self, slot: Slot) -> Text {
+  if @left[slot] == 1 { "1 try left" } else { "{@left[slot]} tries left" }
+}
+
+fn expect_model(tries: Tries, steps: [Step]) {
+  var device = Device(Counters.erased(tries))
+  var model = Model { tries, left: Map.of(Slot.all, slot => (slot, Int(tries))) }
+  for step in steps {
+    expect replay(edit device, [step])[23..52].trim() == model.outcome(step)
+    for slot in Slot.all { expect device.counters.tries_left(slot) == model.left[slot] }
+  }
+}
+
+test "any script matches the model" (tries: Tries, steps: List<Step>) { expect_model(tries, steps) }
+
+// With so few tries, slots are often used up.
+test "any script matches the model, with few tries" (steps: List<Step>) {
+  for tries in 1..=3 { expect_model(tries, steps) }
+}
