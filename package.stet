@@ -4,5 +4,7 @@ stet 55 sha384:26ddffcae810c9e652173bd82c143449b901fbec22662ef3d37be99e9c436ea6b
 limits src/main.stet
   may read args
   may edit $1
+  only src/device may use src/flash.Flash
+  only src/chip_file, src/main may use files
 
 foreign src/flash sandboxed

@@ -1,7 +1,7 @@
 // What a command can ask of the device, and the answers that it prints.
 import ./counter { Count }
 import ./device { Device, Stop }
-import ./flash { Power }
+import ./flash { Flash, Power }
 import ./slots { Slot }
 
 pub type Action = attempt(Slot) | tries(Slot) | pick | boot | reset(Slot)
@@ -24,6 +24,15 @@ pub fn Action.perform(self, edit device: Device, power: Power) -> Answer {
   claim if succeeds and result is :chosen(slot) {
     (old device.counters).attempts(slot) < device.counters.tries
   }
+
+  // No boot is free.
+  claim if self == :boot and succeeds {
+    result is :chosen(slot)
+      and device.counters.attempts(slot) > (old device.counters).attempts(slot)
+  }
+
+  // Nothing but a reset erases.
+  claim if self is not :reset(_) { Flash.erase never called }
 
   match self {
     :attempt(slot) => {
