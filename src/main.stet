@@ -30,7 +30,7 @@ type Command =
   | replay(script: cli.FileOrDash)  // run a script of those actions, with power cuts
 
 data Init {
-  tries: Tries = 3,  // the attempts that each slot gets, from 1 to 32
+  tries: Tries = 3,  // the attempts that each slot gets
 }
 
 Options is cli.Cli { chip as "CHIP", command as "COMMAND" }

@@ -1,0 +1,38 @@
+#!/bin/sh
+# Runs the built program, $PROGRAM, on real files. It starts in an empty folder.
+set -eu
+
+expect() {
+  [ "$1" = "$2" ] || { echo "expected '$2', but got '$1'"; exit 1; }
+}
+
+# A torn attempt is still spent when the next command reads the chip.
+"$PROGRAM" chip init
+echo 'boot cut halfway' | "$PROGRAM" chip replay - > report
+expect "$(cat report)" 'boot cut halfway       power lost                   a=?11 b=111'
+expect "$("$PROGRAM" chip tries a)" 2
+expect "$("$PROGRAM" chip reset a)" 3
+
+# An attempt whose answer can't be printed is spent all the same.
+code=0
+"$PROGRAM" chip attempt a > /dev/full 2> errors || code=$?
+expect "$code" 3
+expect "$("$PROGRAM" chip tries a)" 2
+
+# Seventy boots race for the largest chip's 64 tries, and each try is given out once.
+"$PROGRAM" large init --tries 32
+for round in 1 2 3 4 5 6 7; do
+  for racer in 1 2 3 4 5 6 7 8 9 10; do
+    "$PROGRAM" large boot >> booted 2>> refusals &
+  done
+  wait
+done
+expect "$(grep -cx a booted)" 32
+expect "$(grep -cx b booted)" 32
+expect "$(grep -c 'neither slot has tries left' refusals)" 6
+
+# A long script.
+awk 'BEGIN { for (i = 0; i < 50000; i++) print "reset a\nboot cut halfway\nboot\npick" }' > script
+"$PROGRAM" chip replay script > report
+expect "$(grep -c '' report)" 200000
+expect "$(tail -n 1 report)" 'pick                   slot a                       a=001 b=111'
