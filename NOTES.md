@@ -13,3 +13,11 @@
 4. A slot whose tries are used up is never chosen while the other slot still has tries.
 5. No slot boots until its attempt is on the chip, so power cuts can't win it extra boots.
 6. A command that's killed, or that runs beside another, never loses an attempt that was reported.
+
+## Other rules
+- An attempt on a slot that's used up is refused, and writes nothing.
+- `init` never replaces a file, so a chip's number of tries is fixed.
+- A write that's cut halfway finishes the lower half of the bits that it had to change, rounded down, and leaves the others weak.
+- A weak bit stays weak until a write changes it. The slot's next attempt clears it fully, at no extra cost.
+- A replay goes on after a power cut or a refusal, and exits with 0. A script with a mistake on any line runs no step.
+- A cut applies only to its own line, and does nothing if that line is refused before it writes.
