@@ -43,6 +43,12 @@ pub fn Device.new(saved: Counters) -> Device {
 pub fn Device.attempt(edit self, slot: Slot, power: Power) {
   claim if succeeds { (old @counters).attempts(slot) < @counters.tries }
   claim if succeeds { @counters.attempts(slot) > (old @counters).attempts(slot) }
+
+  // An attempt is spent once its write has begun, even if the power fails and tears the bit.
+  claim if power != :cut_before and (old @counters).tries_left(slot) > 0 {
+    @counters.attempts(slot) > (old @counters).attempts(slot)
+  }
+
   claim if fails {
     Flash.program failed PowerLost {} or @counters.tries_left(slot) == 0
   }
@@ -57,14 +63,13 @@ pub fn Device.attempt(edit self, slot: Slot, power: Power) {
     match failure {
       NeedsErase(_) => panic("the chip refused a word that only clears bits")
       PowerLost(_) => {
-        @read(slot)
+        if power == :cut_before { @read(slot) } else { @read_back(slot, word) }
         fail Stop.power_lost
       }
     }
   }
 
-  @read_expecting(slot, spent: ~word)
-  proof counter.count_never_falls(Reading { set: word, cleared: 0 }, @counters.blocks[slot.block])
+  @read_back(slot, word)
 }
 
 // Picks a slot and records its attempt, as a bootloader does before it jumps there.
@@ -102,6 +107,14 @@ fn Device.read(edit self, slot: Slot) {
   spec earlier = @counters.blocks[slot.block]
   @read_expecting(slot, spent: ~@counters.blocks[slot.block].set)
   proof counter.count_never_falls(earlier, @counters.blocks[slot.block])
+}
+
+// Reads a block after a write of `word` has begun. Each of its zeros has to show as spent.
+fn Device.read_back(edit self, slot: Slot, word: u32) {
+  claim @counters.attempts(slot) >= flash.block_bits - word.count_ones()
+
+  @read_expecting(slot, spent: ~word)
+  proof counter.count_never_falls(Reading { set: word, cleared: 0 }, @counters.blocks[slot.block])
 }
 
 fn Device.read_expecting(edit self, slot: Slot, spent: u32) {

@@ -4,6 +4,17 @@ import tasks
 
 fn Device.left(self) -> (Int, Int) { (@counters.tries_left(:a), @counters.tries_left(:b)) }
 
+// The simulator, except that it loses the power in every write and clears nothing.
+type Unwritten {}
+
+Unwritten is Flash {
+  forward holding, read, erase
+
+  fn program(self, edit _chip: Chip, _block: flash.Block, _word: u32, _power: Power) {
+    fail PowerLost {}
+  }
+}
+
 test "each attempt costs one try, with no erase, until the slot is used up" {
   tries = each(1, 3, 32)
   var device = Device(Counters.erased(tries))
@@ -61,6 +72,17 @@ test "a chip that forgets a cleared or torn bit stops the device" {
     device.attempt(:a, power) catch Stop.power_lost {}
     device.chip = Chip.holding(Counters.erased(3).blocks)
     device.attempt(:a, :steady) catch _ {}
+  }) fails tasks.StopReport { reason: :panic, .. }
+}
+
+test "a chip that leaves a torn bit set stops the device" {
+  sim.allow_panics(1)
+  power = each(Power.cut_halfway, :cut_after)
+  expect tasks.isolated(() => {
+    var device = Device(Counters.erased(3))
+    with Flash = Unwritten {} {
+      _ = device.boot(power) catch _ { Slot.a }
+    }
   }) fails tasks.StopReport { reason: :panic, .. }
 }
 
