@@ -49,8 +49,13 @@ pub fn Device.attempt(edit self, slot: Slot, power: Power) {
     @counters.attempts(slot) > (old @counters).attempts(slot)
   }
 
+  // A write that was cut never lets the slot boot, and nothing else refuses a slot that has a try.
+  claim if succeeds { power == :steady }
   claim if fails {
-    Flash.program failed PowerLost {} or @counters.tries_left(slot) == 0
+    (fails Stop.power_lost and power != :steady and Flash.program failed PowerLost {})
+      or (fails Stop.used_up(slot)
+        and @counters.tries_left(slot) == 0
+        and Flash.program never called)
   }
 
   claim Flash.erase never called
@@ -63,7 +68,12 @@ pub fn Device.attempt(edit self, slot: Slot, power: Power) {
     match failure {
       NeedsErase(_) => panic("the chip refused a word that only clears bits")
       PowerLost(_) => {
-        if power == :cut_before { @read(slot) } else { @read_back(slot, word) }
+        match power {
+          :steady => panic("the chip lost power that wasn't cut")
+          :cut_before => @read(slot)
+          :cut_halfway | :cut_after => @read_back(slot, word)
+        }
+
         fail Stop.power_lost
       }
     }
@@ -89,6 +99,7 @@ pub fn Device.boot(edit self, power: Power) -> Slot {
 // Gives a slot all its tries back, after a good boot.
 pub fn Device.reset(edit self, slot: Slot, power: Power) {
   claim before Flash.erase(_, block, _) { block == slot.block }
+  claim if power == :steady { succeeds } else { fails Stop.power_lost }
 
   @chip.erase(slot.block, power) catch PowerLost {} {
     @read_expecting(slot, spent: 0)

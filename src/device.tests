@@ -15,6 +15,19 @@ Unwritten is Flash {
   }
 }
 
+// The simulator, except that every write gets this power and not the one that it was given.
+type OwnPower { power: Power }
+
+OwnPower is Flash {
+  forward holding, read
+
+  fn program(self, edit chip: Chip, block: flash.Block, word: u32, _power: Power) {
+    chip.program(block, word, @power)
+  }
+
+  fn erase(self, edit chip: Chip, block: flash.Block, _power: Power) { chip.erase(block, @power) }
+}
+
 test "each attempt costs one try, with no erase, until the slot is used up" {
   tries = each(1, 3, 32)
   var device = Device(Counters.erased(tries))
@@ -82,6 +95,22 @@ test "a chip that leaves a torn bit set stops the device" {
     var device = Device(Counters.erased(3))
     with Flash = Unwritten {} {
       _ = device.boot(power) catch _ { Slot.a }
+    }
+  }) fails tasks.StopReport { reason: :panic, .. }
+}
+
+test "a chip that ignores a power cut, or makes one up, stops the device" {
+  sim.allow_panics(1)
+  (scripted, actual) = each<(Power, Power)>((:cut_halfway, :steady), (:steady, :cut_halfway))
+  resets = each(false, true)
+  expect tasks.isolated(() => {
+    var device = Device(Counters.erased(3))
+    with Flash = OwnPower { power: actual } {
+      if resets {
+        device.reset(:a, scripted) catch _ {}
+      } else {
+        device.attempt(:a, scripted) catch _ {}
+      }
     }
   }) fails tasks.StopReport { reason: :panic, .. }
 }

@@ -32,9 +32,11 @@ pub port Flash {
   Chip.read(self, block: Block, spent: u32) readonly -> Reading
     guarded claim (result.set & spent) == 0
 
-  // Clears each bit that's zero in the word.
+  // Clears each bit that's zero in the word. Like an erase, it can't succeed if its power is cut.
   Chip.program(edit self, block: Block, word: u32, power: Power) fails PowerLost | NeedsErase
+    guarded claim if succeeds { power == :steady }
 
   // Sets every bit of the block.
   Chip.erase(edit self, block: Block, power: Power) fails PowerLost
+    guarded claim succeeds == (power == :steady)
 }
