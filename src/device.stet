@@ -32,6 +32,9 @@ pub type Device { chip: Chip, pub readonly counters: Counters }
 pub fn Device.new(saved: Counters) -> Device {
   claim result.counters.tries == saved.tries
   claim every slot: Slot { result.counters.attempts(slot) >= saved.attempts(slot) }
+  claim if flash.lost_no_bit() {
+    every slot: Slot { result.counters.attempts(slot) == saved.attempts(slot) }
+  }
 
   var device = Device { chip: Chip.holding(saved.blocks), counters: saved }
   device.read(:a)
@@ -48,6 +51,21 @@ pub fn Device.attempt(edit self, slot: Slot, power: Power) {
   claim if power != :cut_before and (old @counters).tries_left(slot) > 0 {
     @counters.attempts(slot) > (old @counters).attempts(slot)
   }
+
+  // It costs no more than one try, and none if it's refused or cut before its write.
+  claim Flash.program.calls.size <= 1
+  claim before Flash.program(_, written, word, _) {
+    written == slot.block
+      and last Flash.read(block: written) returned reading
+      and word.count_ones() == reading.set.count_ones() - 1
+  }
+
+  claim if flash.lost_no_bit() {
+    cost = Int(power != :cut_before and (old @counters).tries_left(slot) > 0)
+    @counters.attempts(slot) == (old @counters).attempts(slot) + cost
+  }
+
+  claim @counters.only_differs_in(slot, old @counters)
 
   // A write that was cut never lets the slot boot, and nothing else refuses a slot that has a try.
   claim if succeeds { power == :steady }
@@ -100,9 +118,19 @@ pub fn Device.boot(edit self, power: Power) -> Slot {
 pub fn Device.reset(edit self, slot: Slot, power: Power) {
   claim before Flash.erase(_, block, _) { block == slot.block }
   claim if power == :steady { succeeds } else { fails Stop.power_lost }
+  claim @counters.only_differs_in(slot, old @counters)
+  claim Flash.program never called
+
+  // An erase that finishes gives every try back, and one that never began gives none.
+  claim if succeeds { Flash.erase(block: slot.block) returned _ }
+  claim if power is :steady | :cut_after and flash.lost_no_bit() {
+    @counters.tries_left(slot) == @counters.tries
+  }
+
+  claim if power == :cut_before { @counters.attempts(slot) >= (old @counters).attempts(slot) }
 
   @chip.erase(slot.block, power) catch PowerLost {} {
-    @read_expecting(slot, spent: 0)
+    if power == :cut_before { @read(slot) } else { @read_expecting(slot, spent: 0) }
     fail Stop.power_lost
   }
 

@@ -77,6 +77,42 @@ test "whatever the chip held, a slot boots exactly as often as it has tries" (sa
   expect device.boot(:steady) fails Stop.nothing_to_boot
 }
 
+// Otherwise the claims that assume `flash.lost_no_bit` would say nothing about this chip.
+test "the simulator loses no bit, unless an erase is torn" (
+  saved: Counters,
+  writes: List<(Bool, Slot, Power)>,
+) {
+  var device = Device(saved)
+  for (resets, slot, power) in writes {
+    if not resets {
+      device.attempt(slot, power) catch _ {}
+    } else if power != :cut_halfway {
+      device.reset(slot, power) catch _ {}
+    }
+  }
+
+  for slot in Slot.all { device.read(slot) }
+  expect Flash.read.calls.all(call => call.result?.set == ~call.args.spent)
+}
+
+test "a bit that goes weak by itself is a spent attempt" {
+  var device = Device(Counters.erased(3))
+  device.chip = Chip.holding([Reading { set: 0xffff_fffb, cleared: 0 }, flash.erased])
+  device.attempt(:a, :steady)
+  expect device.left() == (1, 3)
+}
+
+test "a chip that erases after its power was cut stops the device" {
+  sim.allow_panics(1)
+  expect tasks.isolated(() => {
+    var device = Device(Counters.erased(3))
+    device.attempt(:a, :steady) catch _ {}
+    with Flash = OwnPower { power: :cut_after } {
+      device.reset(:a, :cut_before) catch _ {}
+    }
+  }) fails tasks.StopReport { reason: :panic, .. }
+}
+
 test "a chip that forgets a cleared or torn bit stops the device" {
   sim.allow_panics(1)
   power = each(Power.steady, :cut_halfway)

@@ -40,3 +40,10 @@ pub port Flash {
   Chip.erase(edit self, block: Block, power: Power) fails PowerLost
     guarded claim succeeds == (power == :steady)
 }
+
+// Whether every read so far has shown all the bits outside `spent` as cleanly set. This isn't
+// guarded, since a bit that goes weak by itself has to count as an attempt, and not stop the
+// device.
+pub spec fn lost_no_bit() -> Bool {
+  every Flash.read(_, _, spent) returned reading { reading.set == ~spent }
+}

@@ -19,7 +19,16 @@ pub fn Counters.erased(tries: Tries) -> Counters {
 pub fn Counters.attempts(self, slot: Slot) -> Count { counter.attempts(@blocks[slot.block]) }
 
 pub fn Counters.tries_left(self, slot: Slot) -> Count {
+  claim result == max(@tries - @attempts(slot), 0)
+
   counter.tries_left(@blocks[slot.block], @tries)
+}
+
+// Whether the other slot's bits are just as they were.
+pub spec fn Counters.only_differs_in(self, slot: Slot, earlier: Counters) -> Bool {
+  every other: Slot {
+    other == slot or @blocks[other.block] == earlier.blocks[other.block]
+  }
 }
 
 // Draws a slot's bits from the lowest, with ? for a weak one. It shows one bit for each try, and
