@@ -2,7 +2,7 @@
 import ./counter { Count }
 import ./device { Device, Stop }
 import ./flash { Flash, Power }
-import ./slots { Slot }
+import ./slots { Counters, Slot }
 
 pub type Action = attempt(Slot) | tries(Slot) | pick | boot | reset(Slot)
 pub type Answer = tries_left(Count) | chosen(Slot)
@@ -14,7 +14,78 @@ pub fn Action.writes(self) -> Bool {
   }
 }
 
+// The slot whose try this action should spend. It's none if there's no try to spend.
+pub spec fn Action.spends(self, counters: Counters) -> Slot? {
+  match self {
+    :attempt(slot) => if counters.tries_left(slot) > 0 { slot } else { none }
+    :boot => counters.pick()
+    :tries(_) | :pick | :reset(_) => none
+  }
+}
+
+// The answer that this action owes, given the counters before and after. None is a refusal.
+pub spec fn Action.answer(self, before: Counters, after: Counters) -> Answer? {
+  match self {
+    :attempt(slot) => if before.tries_left(slot) > 0 {
+      :tries_left(after.tries_left(slot))
+    } else {
+      none
+    }
+    :tries(slot) | :reset(slot) => :tries_left(after.tries_left(slot))
+    :pick | :boot => if before.pick() is some(slot) { :chosen(slot) } else { none }
+  }
+}
+
 pub fn Action.perform(self, edit device: Device, power: Power) -> Answer {
+  claim device.counters.tries == old device.counters.tries
+  claim if succeeds { result == @answer(old device.counters, device.counters) }
+
+  // With steady power, it only refuses for want of a try.
+  claim if fails and (not @writes() or (power == :steady and flash.lost_no_bit())) {
+    @answer(old device.counters, device.counters) is none
+  }
+
+  claim (fails Stop.nothing_to_boot)
+    == (self is :pick | :boot and (old device.counters).pick() is none)
+
+  // A try is spent once its write has begun, even if that's torn, and a write that's cut never
+  // succeeds.
+  claim if @spends(old device.counters) is some(slot) and power != :cut_before {
+    device.counters.attempts(slot) > (old device.counters).attempts(slot)
+  }
+
+  claim if succeeds and @writes() { power == :steady }
+
+  // Nothing else costs a try, and a reset gives them all back.
+  claim if flash.lost_no_bit() {
+    every slot: Slot {
+      cost = Int(@spends(old device.counters) == slot and power != :cut_before)
+      self == :reset(slot)
+        or device.counters.attempts(slot) == (old device.counters).attempts(slot) + cost
+    }
+  }
+
+  claim if self is :reset(slot) and power is :steady | :cut_after and flash.lost_no_bit() {
+    device.counters.tries_left(slot) == device.counters.tries
+  }
+
+  // Work on one slot leaves the other's bits alone.
+  claim if self is :attempt(slot) | :reset(slot) {
+    device.counters.only_differs_in(slot, old device.counters)
+  }
+
+  claim if self is :pick | :boot {
+    match (old device.counters).pick() {
+      some(slot) => device.counters.only_differs_in(slot, old device.counters)
+      none => device.counters == old device.counters
+    }
+  }
+
+  // An action that doesn't say that it writes leaves nothing to save.
+  claim if not @writes() {
+    device.counters == old device.counters and Flash.program never called
+  }
+
   // Only a slot's own reset can lower its count.
   claim every slot: Slot {
     self == :reset(slot) or device.counters.attempts(slot) >= (old device.counters).attempts(slot)
@@ -31,8 +102,9 @@ pub fn Action.perform(self, edit device: Device, power: Power) -> Answer {
       and device.counters.attempts(slot) > (old device.counters).attempts(slot)
   }
 
-  // Nothing but a reset erases.
+  // Nothing but a reset erases, and only its own slot's block.
   claim if self is not :reset(_) { Flash.erase never called }
+  claim before Flash.erase(_, block, _) { self is :reset(slot) and block == slot.block }
 
   match self {
     :attempt(slot) => {
