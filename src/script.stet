@@ -3,7 +3,7 @@
 import ./actions { Action }
 import ./device { Device }
 import ./flash { Power }
-import ./slots { Slot }
+import ./slots { Counters, Slot }
 
 pub data Step { action: Action, power: Power }
 
@@ -73,11 +73,52 @@ fn Step.line(self) -> Text {
   }
 }
 
+pub spec fn resets(steps: [Step], slot: Slot) -> Bool {
+  any step in steps { step.action == :reset(slot) }
+}
+
+// The number of times that the steps do this action with enough power to begin its write.
+spec fn begun(steps: [Step], action: Action) -> Int {
+  steps.count(step => step.action == action and step.power != :cut_before)
+}
+
+// However the power is cut, a slot that isn't reset keeps its count, and pays for each attempt.
+pub spec fn attempts_are_paid(steps: [Step], before: Counters, after: Counters) -> Bool {
+  every slot: Slot {
+    if not resets(steps, slot) {
+      after.attempts(slot) >= before.attempts(slot)
+        and after.tries_left(slot) <= max(before.tries_left(slot) - begun(steps, :attempt(slot)), 0)
+    }
+  }
+}
+
+// With no reset, boots that keep losing power still use up the device's tries.
+pub spec fn boots_are_paid(steps: [Step], before: Counters, after: Counters) -> Bool {
+  had = before.tries_left(:a) + before.tries_left(:b)
+  left = after.tries_left(:a) + after.tries_left(:b)
+  resets(steps, :a) or resets(steps, :b) or left <= max(had - begun(steps, :boot), 0)
+}
+
 // Runs every step, since the power comes back after a cut. Returns a line for each, with the step,
 // what came of it, and both counters' bits.
 pub fn replay(edit device: Device, steps: [Step]) -> Text {
+  // Each step is performed once, in order, and with its own power.
+  claim Action.perform.calls.size == steps.size
+  claim before Action.perform(action, _, power) {
+    steps.get(Action.perform.calls.size) == Step { action, power }
+  }
+
+  claim device.counters.tries == old device.counters.tries
+  claim attempts_are_paid(steps, old device.counters, device.counters)
+  claim boots_are_paid(steps, old device.counters, device.counters)
+
   var report = ""
-  for step in steps {
+  for done, step in steps {
+    invariant Action.perform.calls.size == done
+    invariant device.counters.tries == old device.counters.tries
+    invariant attempts_are_paid(steps[..done], old device.counters, device.counters)
+    invariant boots_are_paid(steps[..done], old device.counters, device.counters)
+
     outcome = step.action.perform(edit device, step.power).description() catch stop { "{stop}" }
     report.add("{step.line().pad_end(23)}{outcome.pad_end(29)}")
     report.add("a={device.counters.bits(:a)} b={device.counters.bits(:b)}\n")
