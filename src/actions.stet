@@ -1,6 +1,6 @@
 // What a command can ask of the device, and the answers that it prints.
 import ./counter { Count }
-import ./device { Device, Stop }
+import ./device { Device, Stop, only_falls_by_erase }
 import ./flash { Flash, Power }
 import ./slots { Counters, Slot }
 
@@ -90,6 +90,8 @@ pub fn Action.perform(self, edit device: Device, power: Power) -> Answer {
   claim every slot: Slot {
     self == :reset(slot) or device.counters.attempts(slot) >= (old device.counters).attempts(slot)
   }
+
+  claim only_falls_by_erase(old device.counters, device.counters)
 
   // No answer names a slot that was used up.
   claim if succeeds and result is :chosen(slot) {

@@ -33,8 +33,22 @@ pub fn change<T: Owned, E>(path: Path, work: fn(edit Device) -> T fails E) -> T 
   }
 }
 
-fn encode(counters: Counters) -> Text { json.encode(counters) + "\n" }
+// Whether a file with these contents is a chip with these counters.
+pub spec fn holds(contents: [u8], counters: Counters) -> Bool {
+  is_utf8(json.unmarked(contents)) and json.means_as_saved(json.unmarked(contents), counters)
+}
+
+fn encode(counters: Counters) -> Text {
+  claim holds(result, counters)
+
+  json.encode(counters) + "\n"
+}
 
 fn decode(contents: [u8]) -> Counters {
+  claim if succeeds { holds(contents, result) }
+  claim every counters: Counters {
+    if holds(contents, counters) { succeeds and result == counters }
+  }
+
   json.decode_saved<Counters>(contents) catch reason { fail NotAChip { reason } }
 }

@@ -20,14 +20,14 @@ pub Stop is Shown {
 // probe on the bench would, so that every read can be held to the one before it.
 pub type Device { chip: Chip, pub readonly counters: Counters }
   claim every pub method { @counters.tries == old @counters.tries }
+  claim every pub method { only_falls_by_erase(old @counters, @counters) }
 
-  // A slot's count only goes down through an erase of its own block.
-  claim every pub method {
-    every slot: Slot {
-      @counters.attempts(slot) >= (old @counters).attempts(slot)
-        or Flash.erase(block: slot.block) called
-    }
+// A slot's count only goes down through an erase of its own block.
+pub spec fn only_falls_by_erase(before: Counters, after: Counters) -> Bool {
+  every slot: Slot {
+    after.attempts(slot) >= before.attempts(slot) or Flash.erase(block: slot.block) called
   }
+}
 
 pub fn Device.new(saved: Counters) -> Device {
   claim result.counters.tries == saved.tries

@@ -1,10 +1,11 @@
 // bootcount CHIP COMMAND
 import cli
+import file_changes
 import io
 import ./actions { Action }
 import ./chip_file
 import ./counter { Tries }
-import ./device { Stop }
+import ./device { Stop, only_falls_by_erase }
 import ./flash { Flash }
 import ./script
 import ./slots { Counters, Slot }
@@ -13,6 +14,19 @@ import ./slots { Counters, Slot }
 claim before Flash.program(_, written, word, _) {
   last Flash.read(block: written) returned reading and (word & ~reading.set) == 0
 }
+
+// No save changes the number of tries, or lowers a slot's count unless its block was erased.
+claim before file_changes.Snapshot.replace_if_unchanged(seen, _, contents, _) {
+  last chip_file.decode(saved) returned was
+    and seen.bytes == saved
+    and last chip_file.encode(now) returned text
+    and contents == text.bytes
+    and now.tries == was.tries
+    and only_falls_by_erase(was, now)
+}
+
+// There's no other way to change a file that exists.
+claim never uses files except [files.read, io.save_new, file_changes.Snapshot.replace_if_unchanged]
 
 // Counts the boot attempts of firmware slots a and b in a simulated NOR flash chip.
 data Options {

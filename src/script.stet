@@ -1,7 +1,7 @@
 // Scripts of actions and power cuts. A line is an action, such as `attempt a`, and if that writes,
 // it may end with `cut before`, `cut halfway` or `cut after`. A # starts a comment.
 import ./actions { Action }
-import ./device { Device }
+import ./device { Device, only_falls_by_erase }
 import ./flash { Power }
 import ./slots { Counters, Slot }
 
@@ -109,6 +109,7 @@ pub fn replay(edit device: Device, steps: [Step]) -> Text {
   }
 
   claim device.counters.tries == old device.counters.tries
+  claim only_falls_by_erase(old device.counters, device.counters)
   claim attempts_are_paid(steps, old device.counters, device.counters)
   claim boots_are_paid(steps, old device.counters, device.counters)
 
@@ -116,6 +117,7 @@ pub fn replay(edit device: Device, steps: [Step]) -> Text {
   for done, step in steps {
     invariant Action.perform.calls.size == done
     invariant device.counters.tries == old device.counters.tries
+    invariant only_falls_by_erase(old device.counters, device.counters)
     invariant attempts_are_paid(steps[..done], old device.counters, device.counters)
     invariant boots_are_paid(steps[..done], old device.counters, device.counters)
 
