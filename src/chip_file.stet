@@ -38,6 +38,24 @@ pub spec fn holds(contents: [u8], counters: Counters) -> Bool {
   is_utf8(json.unmarked(contents)) and json.means_as_saved(json.unmarked(contents), counters)
 }
 
+// Whether the latest save succeeded, and took the file at `path` from `was` to `now`.
+pub spec fn has_saved(path: Path, was: Counters, now: Counters) -> Bool {
+  last file_changes.Snapshot.replace_if_unchanged(seen, target, contents, _) returned _
+    and target == path
+    and seen.bytes is some(saved)
+    and holds(saved, was)
+    and holds(contents, now)
+}
+
+// Whether `open` or `change` has found these counters in the file at `path`.
+pub spec fn has_read(path: Path, counters: Counters) -> Bool {
+  (last io.read(source, _) returned contents and source == path and holds(contents, counters))
+    or (last file_changes.snapshot(target, _) returned seen
+      and target == path
+      and seen.bytes is some(saved)
+      and holds(saved, counters))
+}
+
 fn encode(counters: Counters) -> Text {
   claim holds(result, counters)
 

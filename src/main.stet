@@ -70,7 +70,52 @@ fn run(chip: Path, command: Command) -> Text {
   }
 }
 
+// Whether the action leaves each slot just the tries that it should, when the power is steady.
+spec fn leaves(action: Action, was: Counters, now: Counters) -> Bool {
+  every slot: Slot {
+    cost = Int(action.spends(was) == slot)
+    now.tries_left(slot)
+      == if action == :reset(slot) { was.tries } else { was.tries_left(slot) - cost }
+  }
+}
+
+spec fn is_answer(output: Str, action: Action, was: Counters, now: Counters) -> Bool {
+  action.answer(was, now) is some(answer) and output == "{answer.value()}\n"
+}
+
 fn perform(chip: Path, action: Action) -> Text {
+  // No boot or attempt is reported until the file has been saved with fewer tries for its slot.
+  claim if succeeds and action is :boot | :attempt(_) {
+    any was: Counters, now: Counters {
+      chip_file.has_saved(chip, was, now) and any slot: Slot {
+        (action == :attempt(slot) or (action == :boot and result == "{slot.name}\n"))
+          and now.tries_left(slot) < was.tries_left(slot)
+      }
+    }
+  }
+
+  // The answer and the saved counts are the right ones for what the file held.
+  claim if succeeds and action.writes() and flash.lost_no_bit() {
+    any was: Counters, now: Counters {
+      chip_file.has_saved(chip, was, now)
+        and leaves(action, was, now)
+        and is_answer(result, action, was, now)
+    }
+  }
+
+  claim if succeeds and not action.writes() and flash.lost_no_bit() {
+    any was: Counters {
+      chip_file.has_read(chip, was) and is_answer(result, action, was, was)
+    }
+  }
+
+  // It only refuses for want of a try.
+  claim if fails Stop and flash.lost_no_bit() {
+    any was: Counters {
+      chip_file.has_read(chip, was) and action.answer(was, was) is none
+    }
+  }
+
   answer = if action.writes() {
     chip_file.change(chip, (edit device) => action.perform(edit device, :steady))
   } else {
