@@ -25,6 +25,11 @@ claim before file_changes.Snapshot.replace_if_unchanged(seen, _, contents, _) {
     and only_falls_by_erase(was, now)
 }
 
+// A command saves at most once, so a retry can't spend a second try.
+claim before file_changes.Snapshot.replace_if_unchanged(_, _, _, _) {
+  file_changes.Snapshot.replace_if_unchanged never returned _
+}
+
 // There's no other way to change a file that exists.
 claim never uses files except [files.read, io.save_new, file_changes.Snapshot.replace_if_unchanged]
 
@@ -50,8 +55,45 @@ data Init {
 Options is cli.Cli { chip as "CHIP", command as "COMMAND" }
 Init is cli.Cli { tries as "--tries N" }
 
+// The action that a command names, if it's a single one.
+spec fn Command.action(self) -> Action? {
+  match self {
+    :attempt(slot) => :attempt(slot)
+    :tries(slot) => :tries(slot)
+    :pick => :pick
+    :boot => :boot
+    :reset(slot) => :reset(slot)
+    :init(_) | :replay(_) => none
+  }
+}
+
 // Returns what to print. Any change has been saved by then.
 fn run(chip: Path, command: Command) -> Text {
+  claim if succeeds and command.action() is some(action) {
+    last perform(chip, action) returned output and output == result
+  }
+
+  // A block is only erased if the command, or its script, resets that slot.
+  claim before Flash.erase(_, block, _) {
+    every slot: Slot {
+      if block == slot.block {
+        command.action() == :reset(slot)
+          or (command is :replay(_)
+            and last script.parse returned steps
+            and script.resets(steps, slot))
+      }
+    }
+  }
+
+  // The chip that a replay saves has paid for its script's attempts and boots.
+  claim if succeeds and command is :replay(_) {
+    last script.parse returned steps and any was: Counters, now: Counters {
+      chip_file.has_saved(chip, was, now)
+        and script.attempts_are_paid(steps, was, now)
+        and script.boots_are_paid(steps, was, now)
+    }
+  }
+
   match command {
     :init(init) => {
       chip_file.create(chip, Counters.erased(init.tries))
@@ -127,6 +169,19 @@ fn perform(chip: Path, action: Action) -> Text {
 }
 
 fn main() -> u8 {
+  // Apart from help, all that it prints is the answer to the command that it was given.
+  claim never uses Stdout except [io.write_stdout, cli.read, cli.report]
+  claim before io.write_stdout(printed) {
+    last cli.read<Options> returned options
+      and last run(chip, command) returned output
+      and chip == options.chip.path()
+      and command == options.command
+      and printed == output.bytes
+  }
+
+  claim run.calls.size <= 1
+  claim if result == 0 { run never failed and io.write_stdout never failed }
+
   options = cli.read<Options>("bootcount") catch e { return cli.report(e) }
   output = run(options.chip.path(), options.command) catch e {
     return match e {
