@@ -72,6 +72,28 @@ test "programming never sets a bit or touches the other block" (
   expect chip.read(1, 0) == second
 }
 
+test "a write that has begun spends just the bits that it was asked to" (
+  first: Reading,
+  word: u32,
+  power: Power,
+) {
+  var chip = Chip.holding([erased, first])
+  chip.program(1, word & first.set, power) catch PowerLost {} {}
+  expect chip.read(1, 0).set == if power == :cut_before { first.set } else { word & first.set }
+  expect chip.read(0, 0) == erased
+}
+
+test "an erase never spends a bit or touches the other block" (
+  blocks: [Reading; 2],
+  block: Block,
+  power: Power,
+) {
+  var chip = Chip.holding(blocks)
+  chip.erase(block, power) catch PowerLost {} {}
+  expect (blocks[block].set & ~chip.read(block, 0).set) == 0
+  expect chip.read(1 - block, 0) == blocks[1 - block]
+}
+
 test "a read that shows a spent bit set again is rejected" {
   sim.allow_panics(1)
   chip = Chip.holding([low_four_cleared, erased])

@@ -108,6 +108,33 @@ test "a replay reports each step, and its torn bits last" with scenarios {
   })
 }
 
+test "boots that are torn in separate runs use up both slots" with scenarios {
+  with_chip(() => {
+    for bits in ["a=?1 b=11", "a=0? b=11", "a=0? b=?1", "a=0? b=0?"] {
+      expect run_command("chip replay -", input: "boot cut halfway\n")
+        == printed("boot cut halfway       power lost                   {bits}")
+    }
+
+    expect run_command("chip boot") == refused(1, "neither slot has tries left")
+  })
+}
+
+test "a weak bit in the file is a spent attempt, and only a write changes the file" with scenarios {
+  torn = `{"tries":3,"blocks":[{"set":4294967294,"cleared":0},{"set":4294967288,"cleared":3}]}`
+  with_chip(() => {
+    write_file("chip", torn)
+    expect run_command("chip tries a") == printed("2")
+    expect run_command("chip pick") == printed("a")
+    expect run_command("chip attempt b") == refused(1, "slot b has no tries left")
+    expect read_file("chip") == torn
+
+    expect run_command("chip attempt a") == printed("1")
+    expect read_file("chip")
+      == `{"tries":3,"blocks":[{"set":4294967292,"cleared":3},{"set":4294967288,"cleared":3}]}`
+        + "\n"
+  })
+}
+
 test "a script with a mistake changes nothing" with scenarios {
   with_chip(() => {
     expect run_command("chip replay -", input: "boot\n\nreset c\n")
@@ -134,8 +161,27 @@ test "two commands at once act as if one ran after the other" with scenarios {
   })
 }
 
+test "a replay beside another command loses no attempt" with scenarios {
+  set_time_limit(120s)
+  replay = "chip replay script"
+  other = each("chip boot", "chip reset a", replay)
+  with_chip(() => {
+    write_file("script", "boot cut halfway\nboot\n")
+    expect run_command("chip attempt a") == printed("1")
+    if each(true, false) {
+      check_concurrent(replay, other)
+    } else {
+      check_concurrent(other, replay)
+    }
+  })
+}
+
+test "of two inits at once, only one makes the chip" with scenarios {
+  with_chip(() => check_concurrent("new init --tries 1", "new init --tries 5"))
+}
+
 test "whatever fails, the chip file is the old one or the new one" with scenarios {
-  command = each("chip boot", "chip reset a", "chip replay script")
+  command = each("chip attempt b", "chip boot", "chip reset a", "chip replay script")
   with_chip(() => {
     write_file("script", "boot cut halfway\nboot\n")
     expect run_command("chip attempt a") == printed("1")

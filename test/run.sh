@@ -31,6 +31,19 @@ expect "$(grep -cx a booted)" 32
 expect "$(grep -cx b booted)" 32
 expect "$(grep -c 'neither slot has tries left' refusals)" 6
 
+# Forty attempts race, half of them through a link to the chip, and each count is reported once.
+"$PROGRAM" linked init --tries 32
+ln -s linked link
+for round in 1 2 3 4; do
+  for racer in 1 2 3 4 5; do
+    "$PROGRAM" linked attempt b >> counts 2>> errors &
+    "$PROGRAM" link attempt b >> counts 2>> errors &
+  done
+  wait
+done
+expect "$(sort -n counts)" "$(seq 0 31)"
+expect "$("$PROGRAM" linked tries a)" 32
+
 # A long script.
 awk 'BEGIN { for (i = 0; i < 50000; i++) print "reset a\nboot cut halfway\nboot\npick" }' > script
 "$PROGRAM" chip replay script > report
