@@ -30,6 +30,7 @@ pub spec fn only_falls_by_erase(before: Counters, after: Counters) -> Bool {
 }
 
 pub fn Device.new(saved: Counters) -> Device {
+  claim before Flash.holding(blocks) { blocks == saved.blocks }
   claim result.counters.tries == saved.tries
   claim every slot: Slot { result.counters.attempts(slot) >= saved.attempts(slot) }
   claim if flash.lost_no_bit() {

@@ -122,7 +122,11 @@ spec fn leaves(action: Action, was: Counters, now: Counters) -> Bool {
 }
 
 spec fn is_answer(output: Str, action: Action, was: Counters, now: Counters) -> Bool {
-  action.answer(was, now) is some(answer) and output == "{answer.value()}\n"
+  match action.answer(was, now) {
+    some(:tries_left(count)) => output == "{count}\n"
+    some(:chosen(slot)) => output == "{slot.name}\n"
+    none => false
+  }
 }
 
 fn perform(chip: Path, action: Action) -> Text {
