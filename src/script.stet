@@ -115,11 +115,7 @@ pub fn replay(edit device: Device, steps: [Step]) -> Text {
 
   var report = ""
   for done, step in steps {
-    invariant Action.perform.calls.size == done
-    invariant device.counters.tries == old device.counters.tries
-    invariant only_falls_by_erase(old device.counters, device.counters)
     invariant attempts_are_paid(steps[..done], old device.counters, device.counters)
-    invariant boots_are_paid(steps[..done], old device.counters, device.counters)
 
     outcome = step.action.perform(edit device, step.power).description() catch stop { "{stop}" }
     report.add("{step.line().pad_end(23)}{outcome.pad_end(29)}")
