@@ -73,6 +73,10 @@ fn run(chip: Path, command: Command) -> Text {
     last perform(chip, action) returned output and output == result
   }
 
+  claim if fails Stop(_) {
+    command.action() is some(action) and perform(chip, action) failed Stop(_)
+  }
+
   // A block is only erased if the command, or its script, resets that slot.
   claim before Flash.erase(_, block, _) {
     every slot: Slot {
@@ -185,6 +189,7 @@ fn main() -> u8 {
 
   claim run.calls.size <= 1
   claim if result == 0 { run never failed and io.write_stdout never failed }
+  claim if result == 1 { run failed Stop(_) }
 
   options = cli.read<Options>("bootcount") catch e { return cli.report(e) }
   output = run(options.chip.path(), options.command) catch e {
