@@ -13,6 +13,7 @@
 4. A slot whose tries are used up is never chosen while the other slot still has tries.
 5. No slot boots until its attempt is on the chip, so power cuts can't win it extra boots.
 6. A command that's killed, or that runs beside another, never loses an attempt that was reported.
+7. An attempt costs no more than one try, and a reset that finishes gives them all back. Neither costs the other slot anything.
 
 ## Other rules
 - An attempt on a slot that's used up is refused, and writes nothing.

@@ -51,13 +51,33 @@ tries a                1 try left                   a=1?? b=011
 ```
 
 ## How sure it is
-**Checked on every read.** If the chip shows a bit as set that was cleared or weak when it was last read, with no erase asked for since, the program panics and saves nothing. So it does if a bit that it has just cleared reads as set. The C code also refuses any write that would set a bit.
+Nothing is proved about the C simulator, so the proofs start from what its reads show.
 
-**Proved,** for any chip whose reads pass that check:
+**Checked on every read and write.** The program panics and saves nothing if the chip:
+- shows a bit as set that was cleared or weak when it was last read, unless an erase has begun since;
+- shows a bit as set after a write has begun to clear it, even a write that was torn;
+- reports success for a write whose power was cut, or a power cut that wasn't asked for.
+
+The C code also refuses any write that would set a bit.
+
+**Proved,** for any chip that passes those checks:
 - A slot's count is its cleared bits plus its weak bits.
-- During a run, a slot's count never goes down, except when that slot is reset. Nothing else erases.
+- An attempt or a boot is spent once its write has begun, even if that's torn. One whose write is cut never succeeds.
+- A slot's count never goes down, during a run or in what's saved, unless its block is erased. A block is only erased if the command, or its script, resets that slot.
 - No write has a one where the block, read just before, had a zero or a weak bit.
 - A slot that's used up is never chosen, and the choice only comes up empty when both are.
-- A boot or an attempt only succeeds if the slot had a try left, and its count has gone up.
+- `boot` and `attempt` only print an answer once the file has been saved with fewer tries for that slot. No command saves twice, and what's saved reads back as the same chip.
+- An attempt asks the chip to clear at most one set bit. Work on one slot never writes to the other's block, or changes the other's count.
+- A replay performs each step that was parsed once, in order. In the chip that it saves, a slot that wasn't reset has paid for each attempt that wasn't cut before its write. If neither was reset, the two have paid for each such boot, until no tries were left.
 
-**Only tested:** the C simulator, including that a torn bit reads as weak; that an attempt costs no more than one try; that a reset gives the tries back; reading scripts and printing answers; and that the chip's file keeps the counts when commands race, are killed or lose power. A file that's edited into another valid chip is believed.
+**Proved if the chip also loses no bit by itself,** so that only the bits it was asked to clear read as spent. That isn't checked as it runs, since a bit that goes weak by itself has to count as an attempt.
+- An attempt or a boot costs exactly one try, or none if it's refused or cut before its write.
+- A reset whose erase finishes gives all the slot's tries back.
+- `attempt`, `tries`, `pick`, `boot` and `reset` print the right answer for what the file held, and only exit with 1 when there's no try to spend or to pick.
+
+**Only tested:**
+- The C simulator: that it loses no bit, that a torn bit reads as weak, that a write leaves the other block alone, and what a torn erase leaves.
+- The chip that `init` makes, what a command line or a script's text means, a replay's report, error messages, and exit codes 2 and 3.
+- That the file keeps the counts when commands race, are killed or lose power. The proofs stop at the call that replaces the file if it hasn't changed.
+
+A file that's edited into another valid chip is believed.
