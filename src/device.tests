@@ -1,6 +1,7 @@
 // These tests drive the real C simulator.
 import sim
 import tasks
+import ./actions { Action }
 
 fn Device.left(self) -> (Int, Int) { (@counters.tries_left(:a), @counters.tries_left(:b)) }
 
@@ -100,6 +101,27 @@ test "a bit that goes weak by itself is a spent attempt" {
   device.chip = Chip.holding([Reading { set: 0xffff_fffb, cleared: 0 }, flash.erased])
   device.attempt(:a, :steady)
   expect device.left() == (1, 3)
+}
+
+// A device whose slot a had one try when it was last read. That bit has gone weak since.
+fn with_last_try_lost() -> Device {
+  var device = Device(Counters.erased(1))
+  device.chip = Chip.holding([Reading { set: 0xffff_fffe, cleared: 0 }, flash.erased])
+  device
+}
+
+test "a slot whose last bit has gone weak isn't picked, and has no tries" {
+  var device = with_last_try_lost()
+  expect Action.pick.perform(edit device, :steady) == :chosen(:b)
+
+  device = with_last_try_lost()
+  expect Action.tries(:a).perform(edit device, :steady) == :tries_left(0)
+}
+
+test "a boot falls back to b if a's last bit has gone weak" {
+  var device = with_last_try_lost()
+  expect device.boot(:steady) == :b
+  expect device.left() == (0, 0)
 }
 
 test "a chip that erases after its power was cut stops the device" {
