@@ -1,6 +1,6 @@
 // What a command can ask of the device, and the answers that it prints.
 import ./counter { Count }
-import ./device { Device, Stop, only_falls_by_erase }
+import ./device { Device, Stop, is_fresh, only_falls_by_erase }
 import ./flash { Flash, Power }
 import ./slots { Counters, Slot }
 
@@ -40,7 +40,27 @@ pub fn Action.perform(self, edit device: Device, power: Power) -> Answer {
   claim device.counters.tries == old device.counters.tries
   claim if succeeds { result == @answer(old device.counters, device.counters) }
 
-  // With steady power, it only refuses for want of a try.
+  // A bit can go weak between actions, so each one reads the slots that its answer depends on.
+  claim match self {
+    :attempt(slot) | :tries(slot) | :reset(slot) => is_fresh(device.counters, slot)
+    :pick | :boot => every slot: Slot { is_fresh(device.counters, slot) }
+  }
+
+  // A slot that the chip shows as used up is never picked, and never written to.
+  claim if self == :pick and succeeds {
+    result is :chosen(slot) and device.counters.tries_left(slot) > 0
+  }
+
+  claim before Flash.program(_, written, _, _) {
+    last Flash.read(block: written) returned reading
+      and counter.attempts(reading) < (old device.counters).tries
+  }
+
+  // With steady power, it only refuses for want of a try, even if the chip has lost a bit.
+  claim if fails and (not @writes() or power == :steady) {
+    @answer(device.counters, device.counters) is none
+  }
+
   claim if fails and (not @writes() or (power == :steady and flash.lost_no_bit())) {
     @answer(old device.counters, device.counters) is none
   }

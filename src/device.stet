@@ -29,6 +29,11 @@ pub spec fn only_falls_by_erase(before: Counters, after: Counters) -> Bool {
   }
 }
 
+// Whether this call has read the slot's block, and the counters have what its latest read showed.
+pub spec fn is_fresh(counters: Counters, slot: Slot) -> Bool {
+  last Flash.read(block: slot.block) returned reading and counters.blocks[slot.block] == reading
+}
+
 pub fn Device.new(saved: Counters) -> Device {
   claim before Flash.holding(blocks) { blocks == saved.blocks }
   claim result.counters.tries == saved.tries
