@@ -38,7 +38,15 @@ pub spec fn Action.answer(self, before: Counters, after: Counters) -> Answer? {
 
 pub fn Action.perform(self, edit device: Device, power: Power) -> Answer {
   claim device.counters.tries == old device.counters.tries
-  claim if succeeds { result == @answer(old device.counters, device.counters) }
+
+  // The answer is the one that it owes. A choice follows the chip, which may have lost a bit.
+  claim if succeeds and (self is not :pick | :boot or flash.lost_no_bit()) {
+    result == @answer(old device.counters, device.counters)
+  }
+
+  claim if succeeds and self is :pick | :boot {
+    last Device.pick returned slot and result == :chosen(slot)
+  }
 
   // A bit can go weak between actions, so each one reads the slots that its answer depends on.
   claim match self {
@@ -61,17 +69,22 @@ pub fn Action.perform(self, edit device: Device, power: Power) -> Answer {
     @answer(device.counters, device.counters) is none
   }
 
-  claim if fails and (not @writes() or (power == :steady and flash.lost_no_bit())) {
+  claim if fails and (not @writes() or power == :steady) and flash.lost_no_bit() {
     @answer(old device.counters, device.counters) is none
   }
 
-  claim (fails Stop.nothing_to_boot)
-    == (self is :pick | :boot and (old device.counters).pick() is none)
+  claim (fails Stop.nothing_to_boot) == (self is :pick | :boot and Device.pick failed _)
 
   // A try is spent once its write has begun, even if that's torn, and a write that's cut never
   // succeeds.
   claim if @spends(old device.counters) is some(slot) and power != :cut_before {
     device.counters.attempts(slot) > (old device.counters).attempts(slot)
+  }
+
+  claim if self == :boot and power != :cut_before {
+    every Device.pick(found) returned slot {
+      device.counters.attempts(slot) > found.counters.attempts(slot)
+    }
   }
 
   claim if succeeds and @writes() { power == :steady }
@@ -89,22 +102,29 @@ pub fn Action.perform(self, edit device: Device, power: Power) -> Answer {
     device.counters.tries_left(slot) == device.counters.tries
   }
 
+  // It asks the chip to clear at most one set bit, in the slot that was named or picked.
+  claim Flash.program.calls.size <= 1
+  claim before Flash.program(_, written, word, _) {
+    last Flash.read(block: written) returned reading
+      and word.count_ones() == reading.set.count_ones() - 1
+  }
+
+  claim before Flash.program(_, written, _, _) {
+    (self is :attempt(named) and written == named.block)
+      or (self == :boot and last Device.pick returned picked and written == picked.block)
+  }
+
   // Work on one slot leaves the other's bits alone.
-  claim if self is :attempt(slot) | :reset(slot) {
+  claim if self is :attempt(slot) | :tries(slot) | :reset(slot) {
     device.counters.only_differs_in(slot, old device.counters)
   }
 
-  claim if self is :pick | :boot {
-    match (old device.counters).pick() {
-      some(slot) => device.counters.only_differs_in(slot, old device.counters)
-      none => device.counters == old device.counters
-    }
+  claim every Device.pick(found) returned slot {
+    device.counters.only_differs_in(slot, found.counters)
   }
 
-  // An action that doesn't say that it writes leaves nothing to save.
-  claim if not @writes() {
-    device.counters == old device.counters and Flash.program never called
-  }
+  // An action that doesn't say that it writes, or that finds no slot to boot, only reads the chip.
+  claim if not @writes() or fails Stop.nothing_to_boot { Flash.program never called }
 
   // Only a slot's own reset can lower its count.
   claim every slot: Slot {
@@ -118,10 +138,14 @@ pub fn Action.perform(self, edit device: Device, power: Power) -> Answer {
     (old device.counters).attempts(slot) < device.counters.tries
   }
 
-  // No boot is free.
+  // No attempt or boot is free.
+  claim if self is :attempt(slot) and succeeds {
+    device.counters.tries_left(slot) < (old device.counters).tries_left(slot)
+  }
+
   claim if self == :boot and succeeds {
     result is :chosen(slot)
-      and device.counters.attempts(slot) > (old device.counters).attempts(slot)
+      and device.counters.tries_left(slot) < (old device.counters).tries_left(slot)
   }
 
   // Nothing but a reset erases, and only its own slot's block.
@@ -133,8 +157,8 @@ pub fn Action.perform(self, edit device: Device, power: Power) -> Answer {
       device.attempt(slot, power)
       :tries_left(device.counters.tries_left(slot))
     }
-    :tries(slot) => :tries_left(device.counters.tries_left(slot))
-    :pick => :chosen(device.counters.pick() else fail Stop.nothing_to_boot)
+    :tries(slot) => :tries_left(device.tries_left(slot))
+    :pick => :chosen(device.pick())
     :boot => :chosen(device.boot(power))
     :reset(slot) => {
       device.reset(slot, power)

@@ -1,5 +1,5 @@
 // The firmware's side of the counters: the only code that reads or writes the chip.
-import ./counter
+import ./counter { Count }
 import ./flash { Chip, Flash, NeedsErase, Power, PowerLost, Reading }
 import ./slots { Counters, Slot }
 
@@ -16,8 +16,9 @@ pub Stop is Shown {
   }
 }
 
-// `counters` is read again after each write, even one that was cut. It outlasts a power cut, as a
-// probe on the bench would, so that every read can be held to the one before it.
+// `counters` is read again before each decision, since a bit can go weak by itself, and after each
+// write, even one that was cut. It outlasts a power cut, as a probe on the bench would, so that
+// every read can be held to the one before it.
 pub type Device { chip: Chip, pub readonly counters: Counters }
   claim every pub method { @counters.tries == old @counters.tries }
   claim every pub method { only_falls_by_erase(old @counters, @counters) }
@@ -46,6 +47,32 @@ pub fn Device.new(saved: Counters) -> Device {
   device.read(:a)
   device.read(:b)
   device
+}
+
+pub fn Device.tries_left(edit self, slot: Slot) -> Count {
+  claim is_fresh(@counters, slot) and result == @counters.tries_left(slot)
+  claim @counters.only_differs_in(slot, old @counters)
+
+  @read(slot)
+  @counters.tries_left(slot)
+}
+
+// Returns the slot to boot, by what the chip shows now.
+pub fn Device.pick(edit self) -> Slot {
+  claim every slot: Slot { is_fresh(@counters, slot) }
+  claim if @counters.pick() is some(slot) {
+    succeeds and result == slot
+  } else {
+    fails Stop.nothing_to_boot
+  }
+
+  claim if flash.lost_no_bit() {
+    every slot: Slot { @counters.attempts(slot) == (old @counters).attempts(slot) }
+  }
+
+  @read(:a)
+  @read(:b)
+  @counters.pick() else fail Stop.nothing_to_boot
 }
 
 // Records one attempt. The slot may only boot if this succeeds.
@@ -86,37 +113,20 @@ pub fn Device.attempt(edit self, slot: Slot, power: Power) {
 
   @read(slot)
   if @counters.tries_left(slot) == 0 { fail Stop.used_up(slot) }
-
-  word = counter.next_word(@counters.blocks[slot.block])
-  @chip.program(slot.block, word, power) catch failure {
-    match failure {
-      NeedsErase(_) => panic("the chip refused a word that only clears bits")
-      PowerLost(_) => {
-        match power {
-          :steady => panic("the chip lost power that wasn't cut")
-          :cut_before => @read(slot)
-          :cut_halfway | :cut_after => @read_back(slot, word)
-        }
-
-        fail Stop.power_lost
-      }
-    }
-  }
-
-  @read_back(slot, word)
+  @spend(slot, power)
 }
 
 // Picks a slot and records its attempt, as a bootloader does before it jumps there.
 pub fn Device.boot(edit self, power: Power) -> Slot {
-  claim if succeeds { (old @counters).pick() == result }
+  claim if succeeds { last Device.pick returned slot and slot == result }
   claim if succeeds {
     @counters.attempts(result) > (old @counters).attempts(result)
   }
 
   claim Flash.erase never called
 
-  slot = @counters.pick() else fail Stop.nothing_to_boot
-  @attempt(slot, power)
+  slot = @pick()
+  @spend(slot, power)
   slot
 }
 
@@ -141,6 +151,27 @@ pub fn Device.reset(edit self, slot: Slot, power: Power) {
   }
 
   @read_expecting(slot, spent: 0)
+}
+
+// Clears one bit of a slot that has just been read, and found to have a try.
+fn Device.spend(edit self, slot: Slot, power: Power) {
+  word = counter.next_word(@counters.blocks[slot.block])
+  @chip.program(slot.block, word, power) catch failure {
+    match failure {
+      NeedsErase(_) => panic("the chip refused a word that only clears bits")
+      PowerLost(_) => {
+        match power {
+          :steady => panic("the chip lost power that wasn't cut")
+          :cut_before => @read(slot)
+          :cut_halfway | :cut_after => @read_back(slot, word)
+        }
+
+        fail Stop.power_lost
+      }
+    }
+  }
+
+  @read_back(slot, word)
 }
 
 // Reads a block that hasn't been erased since it was last read.
