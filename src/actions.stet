@@ -126,9 +126,14 @@ pub fn Action.perform(self, edit device: Device, power: Power) -> Answer {
   // An action that doesn't say that it writes, or that finds no slot to boot, only reads the chip.
   claim if not @writes() or fails Stop.nothing_to_boot { Flash.program never called }
 
-  // Only a slot's own reset can lower its count.
+  // Each write is cut just where it was asked to be.
+  claim before Flash.program(_, _, _, given) { given == power }
+  claim before Flash.erase(_, _, given) { given == power }
+
+  // Only a slot's own reset can lower its count, and only once its erase has begun.
   claim every slot: Slot {
-    self == :reset(slot) or device.counters.attempts(slot) >= (old device.counters).attempts(slot)
+    (self == :reset(slot) and power != :cut_before)
+      or device.counters.attempts(slot) >= (old device.counters).attempts(slot)
   }
 
   claim only_falls_by_erase(old device.counters, device.counters)

@@ -23,10 +23,17 @@ pub type Device { chip: Chip, pub readonly counters: Counters }
   claim every pub method { @counters.tries == old @counters.tries }
   claim every pub method { only_falls_by_erase(old @counters, @counters) }
 
+// Whether an erase of the slot's block has had the power to begin.
+spec fn erase_began(slot: Slot) -> Bool {
+  Flash.erase(block: slot.block, power: :steady) called
+    or Flash.erase(block: slot.block, power: :cut_halfway) called
+    or Flash.erase(block: slot.block, power: :cut_after) called
+}
+
 // A slot's count only goes down through an erase of its own block.
 pub spec fn only_falls_by_erase(before: Counters, after: Counters) -> Bool {
   every slot: Slot {
-    after.attempts(slot) >= before.attempts(slot) or Flash.erase(block: slot.block) called
+    after.attempts(slot) >= before.attempts(slot) or erase_began(slot)
   }
 }
 

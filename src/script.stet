@@ -85,7 +85,7 @@ spec fn begun(steps: [Step], action: Action) -> Int {
 // However the power is cut, a slot that isn't reset keeps its count, and pays for each attempt.
 pub spec fn attempts_are_paid(steps: [Step], before: Counters, after: Counters) -> Bool {
   every slot: Slot {
-    if not resets(steps, slot) {
+    if begun(steps, :reset(slot)) == 0 {
       after.attempts(slot) >= before.attempts(slot)
         and after.tries_left(slot) <= max(before.tries_left(slot) - begun(steps, :attempt(slot)), 0)
     }
@@ -96,7 +96,9 @@ pub spec fn attempts_are_paid(steps: [Step], before: Counters, after: Counters) 
 pub spec fn boots_are_paid(steps: [Step], before: Counters, after: Counters) -> Bool {
   had = before.tries_left(:a) + before.tries_left(:b)
   left = after.tries_left(:a) + after.tries_left(:b)
-  resets(steps, :a) or resets(steps, :b) or left <= max(had - begun(steps, :boot), 0)
+  begun(steps, :reset(:a)) > 0
+    or begun(steps, :reset(:b)) > 0
+    or left <= max(had - begun(steps, :boot), 0)
 }
 
 // Runs every step, since the power comes back after a cut. Returns a line for each, with the step,
