@@ -73,9 +73,8 @@ fn run(chip: Path, command: Command) -> Text {
     last perform(chip, action) returned output and output == result
   }
 
-  claim if fails Stop(_) {
-    command.action() is some(action) and perform(chip, action) failed Stop(_)
-  }
+  claim (fails Stop(_))
+    == (command.action() is some(action) and perform(chip, action) failed Stop(_))
 
   // A block is only erased if the command, or its script, resets that slot.
   claim before Flash.erase(_, block, _) {
@@ -187,9 +186,12 @@ fn main() -> u8 {
       and printed == output.bytes
   }
 
-  claim run.calls.size <= 1
+  // A valid command is run once, and only exits with 0 once its answer has been printed.
+  claim run.calls.size == Int(cli.read<Options> returned _)
+  claim io.write_stdout.calls.size == Int(run returned _)
   claim if result == 0 { run never failed and io.write_stdout never failed }
-  claim if result == 1 { run failed Stop(_) }
+  claim (result == 1) == (run failed Stop(_))
+  claim (result == 3) == (io.write_stdout failed _)
 
   options = cli.read<Options>("bootcount") catch e { return cli.report(e) }
   output = run(options.chip.path(), options.command) catch e {
