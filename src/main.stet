@@ -5,7 +5,7 @@ import io
 import ./actions { Action }
 import ./chip_file
 import ./counter { Tries }
-import ./device { Stop, only_falls_by_erase }
+import ./device { Device, Stop, only_falls_by_erase }
 import ./flash { Flash }
 import ./script
 import ./slots { Counters, Slot }
@@ -85,6 +85,27 @@ fn run(chip: Path, command: Command) -> Text {
             and last script.parse returned steps
             and script.resets(steps, slot))
       }
+    }
+  }
+
+  // A replay runs the parsed steps once on the chip that it read. It saves the chip that they
+  // leave, and returns their report.
+  claim before script.replay(_, replayed) {
+    last script.parse returned steps
+      and replayed == steps
+      and script.replay.calls.size < file_changes.snapshot.calls.size
+  }
+
+  claim before script.replay(device, _) {
+    last chip_file.decode returned was
+      and any Device.new(saved) returned loaded {
+        saved == was and device.counters == loaded.counters
+      }
+  }
+
+  claim if succeeds and command is :replay(_) {
+    any script.replay(device, _) returned report {
+      report == result and last chip_file.encode(saved) returned _ and saved == device.counters
     }
   }
 
