@@ -26,7 +26,7 @@ $ bootcount chip.json reset a
 | `reset SLOT` | Erases the slot's block, after a good boot | the tries left |
 | `replay SCRIPT` | Runs a script (`-` for standard input), and saves the chip that it leaves | a line for each step |
 
-It exits with 1 if there's no try left to spend or to pick, with 2 for a bad command line, script or file, and with 3 if the work was done but the output was lost.
+It exits with 1 if there's no try left to spend or to pick, with 2 for a bad command line, script or file or a failing disk, with 3 if the work was done but the output was lost, and with 101 for a panic.
 
 ## Scripted power cuts
 Each line of a script is an `attempt`, `tries`, `pick`, `boot` or `reset`, and `#` starts a comment. A line that writes may end with `cut before`, `cut halfway` or `cut after`, which says when the power fails during that write. The report shows each slot's bits from the lowest, with `?` for a weak one.
@@ -56,28 +56,29 @@ Nothing is proved about the C simulator, so the proofs start from what its reads
 **Checked on every read and write.** The program panics and saves nothing if the chip:
 - shows a bit as set that was cleared or weak when it was last read, unless an erase has begun since;
 - shows a bit as set after a write has begun to clear it, even a write that was torn;
-- reports success for a write whose power was cut, or a power cut that wasn't asked for.
-
-The C code also refuses any write that would set a bit.
+- reports success for a write whose power was cut, or a power cut that wasn't asked for;
+- refuses a write. The C code refuses any that would set a bit, and a bit that went weak between a read and the write after it would cause that.
 
 **Proved,** for any chip that passes those checks:
 - A slot's count is its cleared bits plus its weak bits.
 - An attempt or a boot is spent once its write has begun, even if that's torn. One whose write is cut never succeeds.
-- A slot's count never goes down, during a run or in what's saved, unless its block is erased. A block is only erased if the command, or its script, resets that slot.
+- A slot's count never goes down, during a run or in what's saved, unless an erase of its block has begun. A block is only erased if the command, or its script, resets that slot.
 - No write has a one where the block, read just before, had a zero or a weak bit.
-- A slot that's used up is never chosen, and the choice only comes up empty when both are.
+- Both slots are read before each choice. One that reads as used up is never chosen, and the choice only comes up empty when both do.
 - `boot` and `attempt` only print an answer once the file has been saved with fewer tries for that slot. No command saves twice, and what's saved reads back as the same chip.
-- An attempt asks the chip to clear at most one set bit. Work on one slot never writes to the other's block, or changes the other's count.
-- A replay performs each step that was parsed once, in order. In the chip that it saves, a slot that wasn't reset has paid for each attempt that wasn't cut before its write. If neither was reset, the two have paid for each such boot, until no tries were left.
+- An attempt or a boot asks the chip to clear at most one set bit. Work on one slot never writes to the other's block.
+- A replay performs each step that was parsed once, in order and with its own cut, and saves the chip that they leave. A slot that wasn't erased has then paid for each attempt that wasn't cut before its write. If neither was erased, the two have paid for each such boot, until no tries were left.
+- The chip that `init` saves has the tries that were asked for, and none is spent.
+- A command only exits with 0 once its answer is printed. It exits with 1 just when its action is refused, and with 3 just when that printing fails.
 
-**Proved if the chip also loses no bit by itself,** so that only the bits it was asked to clear read as spent. That isn't checked as it runs, since a bit that goes weak by itself has to count as an attempt.
-- An attempt or a boot costs exactly one try, or none if it's refused or cut before its write.
+**Proved if the chip also loses no bit by itself, and an erase sets every bit,** so that only the bits it was asked to clear read as spent. That isn't checked as it runs, since a bit that goes weak by itself has to count as an attempt.
+- An attempt or a boot costs exactly one try, or none if it's refused or cut before its write. Nothing else costs a try.
 - A reset whose erase finishes gives all the slot's tries back.
-- `attempt`, `tries`, `pick`, `boot` and `reset` print the right answer for what the file held, and only exit with 1 when there's no try to spend or to pick.
+- Any answer that `attempt`, `tries`, `pick`, `boot` or `reset` prints is right for what the file held. They only exit with 1 when there's no try to spend or to pick.
 
 **Only tested:**
 - The C simulator: that it loses no bit, that a torn bit reads as weak, that a write leaves the other block alone, and what a torn erase leaves.
-- The chip that `init` makes, what a command line or a script's text means, a replay's report, error messages, and exit codes 2 and 3.
+- What a command line or a script's text means, what a replay's report says, the error messages, and when a command exits with 2.
 - That the file keeps the counts when commands race, are killed or lose power. The proofs stop at the call that replaces the file if it hasn't changed.
 
 A file that's edited into another valid chip is believed.
