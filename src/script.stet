@@ -117,6 +117,7 @@ pub fn replay(edit device: Device, steps: [Step]) -> Text {
 
   var report = ""
   for done, step in steps {
+    // Each step pays for itself, so the rule holds for the steps that are done.
     invariant attempts_are_paid(steps[..done], old device.counters, device.counters)
 
     outcome = step.action.perform(edit device, step.power).description() catch stop { "{stop}" }
