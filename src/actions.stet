@@ -93,7 +93,7 @@ pub fn Action.perform(self, edit device: Device, power: Power) -> Answer {
   claim if flash.lost_no_bit() {
     every slot: Slot {
       cost = Int(@spends(old device.counters) == slot and power != :cut_before)
-      self == :reset(slot)
+      (self == :reset(slot) and power != :cut_before)
         or device.counters.attempts(slot) == (old device.counters).attempts(slot) + cost
     }
   }

@@ -126,6 +126,7 @@ pub fn Device.attempt(edit self, slot: Slot, power: Power) {
 // Picks a slot and records its attempt, as a bootloader does before it jumps there.
 pub fn Device.boot(edit self, power: Power) -> Slot {
   claim if succeeds { last Device.pick returned slot and slot == result }
+  claim if fails and power == :steady { fails Stop.nothing_to_boot and @counters.pick() is none }
   claim if succeeds {
     @counters.attempts(result) > (old @counters).attempts(result)
   }
