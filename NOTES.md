@@ -26,4 +26,4 @@
 - A save replaces the chip's file, so a hard link to it keeps the old counts. A symbolic link is followed.
 - A cut applies only to its own line, and does nothing if that line is refused before it writes.
 - Retiring a slot that's already used up leaves the chip's file alone.
-- A chip's file keeps its old form until the first switch. After that, a build from before `activate` refuses it.
+- A chip's file only has `switches` once a switch has spent a bit. A build from before `activate` refuses such a file.

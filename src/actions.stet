@@ -1,6 +1,6 @@
 // What a command can ask of the device, and the answers that it prints.
 import ./counter { Count }
-import ./device { Device, Stop, is_fresh, only_falls_by_erase }
+import ./device { Device, Stop, is_all_fresh, is_fresh, only_falls_by_erase }
 import ./flash { Flash, Power }
 import ./slots { Counters, Slot }
 
@@ -48,10 +48,10 @@ pub fn Action.perform(self, edit device: Device, power: Power) -> Answer {
     last Device.pick returned slot and result == :chosen(slot)
   }
 
-  // A bit can go weak between actions, so each one reads the slots that its answer depends on.
+  // A bit can go weak between actions, so each one reads the blocks that its answer depends on.
   claim match self {
-    :attempt(slot) | :tries(slot) | :reset(slot) => is_fresh(device.counters, slot)
-    :pick | :boot => every slot: Slot { is_fresh(device.counters, slot) }
+    :attempt(slot) | :tries(slot) | :reset(slot) => is_fresh(device.counters, slot.block)
+    :pick | :boot => is_all_fresh(device.counters)
   }
 
   // A slot that the chip shows as used up is never picked, and never written to.

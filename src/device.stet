@@ -1,7 +1,7 @@
 // The firmware's side of the counters: the only code that reads or writes the chip.
 import ./counter { Count }
-import ./flash { Chip, Flash, NeedsErase, Power, PowerLost, Reading }
-import ./slots { Counters, Slot }
+import ./flash { Block, Chip, Flash, NeedsErase, Power, PowerLost, Reading }
+import ./slots { Counters, Slot, switch_block }
 
 // Why a step didn't happen, or didn't finish.
 pub type Stop = used_up(Slot) | nothing_to_boot | power_lost
@@ -37,48 +37,57 @@ pub spec fn only_falls_by_erase(before: Counters, after: Counters) -> Bool {
   }
 }
 
-// Whether this call has read the slot's block, and the counters have what its latest read showed.
-pub spec fn is_fresh(counters: Counters, slot: Slot) -> Bool {
-  last Flash.read(block: slot.block) returned reading and counters.blocks[slot.block] == reading
+// Whether this call has read the block, and the counters have what its latest read showed.
+pub spec fn is_fresh(counters: Counters, block: Block) -> Bool {
+  last Flash.read(block: block) returned reading and counters.reading(block) == reading
+}
+
+pub spec fn is_all_fresh(counters: Counters) -> Bool {
+  is_fresh(counters, switch_block) and every slot: Slot { is_fresh(counters, slot.block) }
+}
+
+// Whether the counters have the same counts, and the same active slot.
+pub spec fn is_unchanged(before: Counters, after: Counters) -> Bool {
+  after.active() == before.active()
+    and every slot: Slot { after.attempts(slot) == before.attempts(slot) }
 }
 
 pub fn Device.new(saved: Counters) -> Device {
-  claim before Flash.holding(blocks) { blocks == saved.blocks }
-  claim result.counters.tries == saved.tries
-  claim every slot: Slot { result.counters.attempts(slot) >= saved.attempts(slot) }
-  claim if flash.lost_no_bit() {
-    every slot: Slot { result.counters.attempts(slot) == saved.attempts(slot) }
+  claim before Flash.holding(blocks) {
+    blocks[switch_block] == saved.reading(switch_block)
+      and every slot: Slot { blocks[slot.block] == saved.blocks[slot.block] }
   }
 
-  var device = Device { chip: Chip.holding(saved.blocks), counters: saved }
-  device.read(:a)
-  device.read(:b)
+  claim result.counters.tries == saved.tries
+  claim every slot: Slot { result.counters.attempts(slot) >= saved.attempts(slot) }
+  claim if flash.lost_no_bit() { is_unchanged(saved, result.counters) }
+
+  chip = Chip.holding([saved.reading(0), saved.reading(1), saved.reading(2)])
+  var device = Device { chip, counters: saved }
+  device.read_all()
   device
 }
 
 pub fn Device.tries_left(edit self, slot: Slot) -> Count {
-  claim is_fresh(@counters, slot) and result == @counters.tries_left(slot)
+  claim is_fresh(@counters, slot.block) and result == @counters.tries_left(slot)
   claim @counters.only_differs_in(slot, old @counters)
 
-  @read(slot)
+  @read(slot.block)
   @counters.tries_left(slot)
 }
 
 // Returns the slot to boot, by what the chip shows now.
 pub fn Device.pick(edit self) -> Slot {
-  claim every slot: Slot { is_fresh(@counters, slot) }
+  claim is_all_fresh(@counters)
   claim if @counters.pick() is some(slot) {
     succeeds and result == slot
   } else {
     fails Stop.nothing_to_boot
   }
 
-  claim if flash.lost_no_bit() {
-    every slot: Slot { @counters.attempts(slot) == (old @counters).attempts(slot) }
-  }
+  claim if flash.lost_no_bit() { is_unchanged(old @counters, @counters) }
 
-  @read(:a)
-  @read(:b)
+  @read_all()
   @counters.pick() else fail Stop.nothing_to_boot
 }
 
@@ -118,7 +127,7 @@ pub fn Device.attempt(edit self, slot: Slot, power: Power) {
 
   claim Flash.erase never called
 
-  @read(slot)
+  @read(slot.block)
   if @counters.tries_left(slot) == 0 { fail Stop.used_up(slot) }
   @spend(slot, power)
 }
@@ -154,11 +163,11 @@ pub fn Device.reset(edit self, slot: Slot, power: Power) {
   claim if power == :cut_before { @counters.attempts(slot) >= (old @counters).attempts(slot) }
 
   @chip.erase(slot.block, power) catch PowerLost {} {
-    if power == :cut_before { @read(slot) } else { @read_expecting(slot, spent: 0) }
+    if power == :cut_before { @read(slot.block) } else { @read_expecting(slot.block, spent: 0) }
     fail Stop.power_lost
   }
 
-  @read_expecting(slot, spent: 0)
+  @read_expecting(slot.block, spent: 0)
 }
 
 // Clears one bit of a slot that has just been read, and found to have a try.
@@ -170,8 +179,8 @@ fn Device.spend(edit self, slot: Slot, power: Power) {
       PowerLost(_) => {
         match power {
           :steady => panic("the chip lost power that wasn't cut")
-          :cut_before => @read(slot)
-          :cut_halfway | :cut_after => @read_back(slot, word)
+          :cut_before => @read(slot.block)
+          :cut_halfway | :cut_after => @read_back(slot.block, word)
         }
 
         fail Stop.power_lost
@@ -179,28 +188,32 @@ fn Device.spend(edit self, slot: Slot, power: Power) {
     }
   }
 
-  @read_back(slot, word)
+  @read_back(slot.block, word)
+}
+
+fn Device.read_all(edit self) {
+  @read(Slot.a.block)
+  @read(Slot.b.block)
+  @read(switch_block)
 }
 
 // Reads a block that hasn't been erased since it was last read.
-fn Device.read(edit self, slot: Slot) {
-  claim every each_slot: Slot {
-    @counters.attempts(each_slot) >= (old @counters).attempts(each_slot)
-  }
+fn Device.read(edit self, block: Block) {
+  claim every slot: Slot { @counters.attempts(slot) >= (old @counters).attempts(slot) }
 
-  spec earlier = @counters.blocks[slot.block]
-  @read_expecting(slot, spent: ~@counters.blocks[slot.block].set)
-  proof counter.count_never_falls(earlier, @counters.blocks[slot.block])
+  spec earlier = @counters.reading(block)
+  @read_expecting(block, spent: ~@counters.reading(block).set)
+  proof counter.count_never_falls(earlier, @counters.reading(block))
 }
 
 // Reads a block after a write of `word` has begun. Each of its zeros has to show as spent.
-fn Device.read_back(edit self, slot: Slot, word: u32) {
-  claim @counters.attempts(slot) >= flash.block_bits - word.count_ones()
+fn Device.read_back(edit self, block: Block, word: u32) {
+  claim counter.attempts(@counters.reading(block)) >= flash.block_bits - word.count_ones()
 
-  @read_expecting(slot, spent: ~word)
-  proof counter.count_never_falls(Reading { set: word, cleared: 0 }, @counters.blocks[slot.block])
+  @read_expecting(block, spent: ~word)
+  proof counter.count_never_falls(Reading { set: word, cleared: 0 }, @counters.reading(block))
 }
 
-fn Device.read_expecting(edit self, slot: Slot, spent: u32) {
-  @counters.blocks[slot.block] = @chip.read(slot.block, spent)
+fn Device.read_expecting(edit self, block: Block, spent: u32) {
+  @counters.record(block, @chip.read(block, spent))
 }

@@ -5,6 +5,13 @@ import ./actions { Action }
 
 fn Device.left(self) -> (Int, Int) { (@counters.tries_left(:a), @counters.tries_left(:b)) }
 
+// Changes a block behind the device's back.
+fn Device.damage(edit self, block: Block, reading: Reading) {
+  var blocks = [@chip.read(0, 0), @chip.read(1, 0), @chip.read(2, 0)]
+  blocks[block] = reading
+  @chip = Chip.holding(blocks)
+}
+
 // The simulator, except that it loses the power in every write and clears nothing.
 type Unwritten {}
 
@@ -71,8 +78,9 @@ test "a reset gives back one slot's tries, or some of them if it's torn" {
 
 test "whatever the chip held, a slot boots exactly as often as it has tries" (saved: Counters) {
   var device = Device(saved)
-  for slot in Slot.all {
+  for slot in [saved.active(), saved.active().other()] {
     for _ in 0..saved.tries_left(slot) { expect device.boot(:steady) == slot }
+    expect device.counters.active() == saved.active()
   }
 
   expect device.boot(:steady) fails Stop.nothing_to_boot
@@ -92,13 +100,13 @@ test "the simulator loses no bit, unless an erase is torn" (
     }
   }
 
-  for slot in Slot.all { device.read(slot) }
+  device.read_all()
   expect Flash.read.calls.all(call => call.result?.set == ~call.args.spent)
 }
 
 test "a bit that goes weak by itself is a spent attempt" {
   var device = Device(Counters.erased(3))
-  device.chip = Chip.holding([Reading { set: 0xffff_fffb, cleared: 0 }, flash.erased])
+  device.damage(Slot.a.block, Reading { set: 0xffff_fffb, cleared: 0 })
   device.attempt(:a, :steady)
   expect device.left() == (1, 3)
 }
@@ -106,7 +114,7 @@ test "a bit that goes weak by itself is a spent attempt" {
 // A device whose slot a had one try when it was last read. That bit has gone weak since.
 fn with_last_try_lost() -> Device {
   var device = Device(Counters.erased(1))
-  device.chip = Chip.holding([Reading { set: 0xffff_fffe, cleared: 0 }, flash.erased])
+  device.damage(Slot.a.block, Reading { set: 0xffff_fffe, cleared: 0 })
   device
 }
 
@@ -141,7 +149,7 @@ test "a chip that forgets a cleared or torn bit stops the device" {
   expect tasks.isolated(() => {
     var device = Device(Counters.erased(3))
     device.attempt(:a, power) catch Stop.power_lost {}
-    device.chip = Chip.holding(Counters.erased(3).blocks)
+    device.damage(Slot.a.block, flash.erased)
     device.attempt(:a, :steady) catch _ {}
   }) fails tasks.StopReport { reason: :panic, .. }
 }

@@ -3,7 +3,7 @@
 #include <stdlib.h>
 #include "stet.h"
 
-enum { BLOCK_COUNT = 2, BLOCK_BITS = 32 };
+enum { BLOCK_COUNT = 3, BLOCK_BITS = 32 };
 
 typedef enum { CELL_SET, CELL_WEAK, CELL_CLEARED } Cell;
 
@@ -11,7 +11,7 @@ struct Chip {
   Cell blocks[BLOCK_COUNT][BLOCK_BITS];
 };
 
-_Static_assert(sizeof(ReadingArray2) == BLOCK_COUNT * sizeof(Reading), "block_count has changed");
+_Static_assert(sizeof(ReadingArray3) == BLOCK_COUNT * sizeof(Reading), "block_count has changed");
 
 static bool has_bit(uint32_t word, int bit) { return word >> bit & 1; }
 
@@ -38,7 +38,7 @@ static StetOutcome drive(Cell *cells, uint32_t chosen, Cell target, Power power,
   return power == Power_steady ? ok() : fail_with_PowerLost((PowerLost){0});
 }
 
-static Chip *flash_Chip_holding(ReadingArray2 blocks) {
+static Chip *flash_Chip_holding(ReadingArray3 blocks) {
   Chip *chip = malloc(sizeof *chip);
   if (!chip) abort();
 

@@ -1,6 +1,6 @@
 // A simulated NOR flash chip. flash.c answers the port.
 
-pub const block_count = 2
+pub const block_count = 3
 pub const block_bits = 32
 
 // The number of an erase block, which holds one word.

@@ -76,12 +76,14 @@ fn run(chip: Path, command: Command) -> Text {
   claim (fails Stop(_))
     == (command.action() is some(action) and perform(chip, action) failed Stop(_))
 
-  // Only init makes a file, and its chip has the tries that were asked for, with none spent.
+  // Only init makes a file, and its chip has the tries that were asked for, with none spent
+  // and slot a active.
   claim if succeeds and command is :init(_) { io.save_new returned _ }
   claim before io.save_new(path, contents, _) {
     path == chip and command is :init(init) and any made: Counters {
       chip_file.holds(contents, made)
         and made.tries == init.tries
+        and made.active() == :a
         and every slot: Slot { made.attempts(slot) == 0 }
     }
   }

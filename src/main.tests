@@ -64,6 +64,7 @@ test "a damaged chip file is refused, and left as it is" with scenarios {
     `{"tries":0,"blocks":[{"set":1,"cleared":0},{"set":1,"cleared":0}]}`,
     `{"tries":3,"blocks":[{"set":1,"cleared":1},{"set":1,"cleared":0}]}`,
     `{"tries":3,"blocks":[{"set":1,"cleared":0}]}`,
+    `{"tries":3,"blocks":[{"set":1,"cleared":0},{"set":1,"cleared":0}],"switches":{"set":1}}`,
   )
   with_chip(() => {
     write_file("chip", contents)
@@ -132,6 +133,17 @@ test "a weak bit in the file is a spent attempt, and only a write changes the fi
     expect read_file("chip")
       == `{"tries":3,"blocks":[{"set":4294967292,"cleared":3},{"set":4294967288,"cleared":3}]}`
         + "\n"
+  })
+}
+
+test "the file's switch block says which slot is active, and a save keeps it" with scenarios {
+  switches = `"switches":{"set":4294967294,"cleared":0}`
+  with_chip(() => {
+    blocks = `"blocks":[{"set":4294967295,"cleared":0},{"set":4294967295,"cleared":0}]`
+    write_file("chip", "\{\"tries\":1,{blocks},{switches}}")
+    expect run_command("chip boot") == printed("b")
+    expect run_command("chip boot") == printed("a")
+    expect read_file("chip") is some(saved) and saved.contains(switches)
   })
 }
 

@@ -1,19 +1,47 @@
-// The two slots' counters as they were last read from the chip, and the choice between them.
+// The chip's counters as they were last read, and the choice between the two slots.
 import json { Json }
 import ./counter { Count, Tries }
-import ./flash { Block, Reading, block_count }
+import ./flash { Block, Reading }
 
 pub table Slot | block: Block {
   a            | 0
   b            | 1
 }
 
-pub data Counters { tries: Tries, blocks: [Reading; block_count] }
+pub fn Slot.other(self) -> Slot {
+  claim result != self
+
+  if self == :a { :b } else { :a }
+}
+
+// The block that says which slot is active. Each switch spends one of its bits.
+pub const switch_block: Block = 2
+
+pub data Counters {
+  tries: Tries,
+  blocks: [Reading; 2],       // The slots' blocks.
+  switches: Reading? = none,  // None if it's erased, as in a file from before there were switches.
+}
 
 pub Counters is Json { is_saved = true }
 
-pub fn Counters.erased(tries: Tries) -> Counters {
-  Counters { tries, blocks: [flash.erased; block_count] }
+pub fn Counters.erased(tries: Tries) -> Counters { Counters { tries, blocks: [flash.erased; 2] } }
+
+pub fn Counters.reading(self, block: Block) -> Reading {
+  if block == switch_block { @switches else flash.erased } else { @blocks[block] }
+}
+
+pub fn Counters.record(edit self, block: Block, reading: Reading) {
+  if block == switch_block {
+    @switches = if reading == flash.erased { none } else { reading }
+  } else {
+    @blocks[block] = reading
+  }
+}
+
+// Switches are counted as attempts are, so a torn one counts, and each one changes the slot.
+pub fn Counters.active(self) -> Slot {
+  if counter.attempts(@reading(switch_block)) % 2 == 0 { :a } else { :b }
 }
 
 pub fn Counters.attempts(self, slot: Slot) -> Count { counter.attempts(@blocks[slot.block]) }
@@ -24,11 +52,10 @@ pub fn Counters.tries_left(self, slot: Slot) -> Count {
   counter.tries_left(@blocks[slot.block], @tries)
 }
 
-// Whether the other slot's bits are just as they were.
+// Whether the other slot's bits, and the switch block's, are just as they were.
 pub spec fn Counters.only_differs_in(self, slot: Slot, earlier: Counters) -> Bool {
-  every other: Slot {
-    other == slot or @blocks[other.block] == earlier.blocks[other.block]
-  }
+  @blocks[slot.other().block] == earlier.blocks[slot.other().block]
+    and @reading(switch_block) == earlier.reading(switch_block)
 }
 
 // Draws a slot's bits from the lowest, with ? for a weak one. It shows one bit for each try, and
@@ -50,11 +77,14 @@ pub fn Counters.pick(self) -> Slot? {
   claim if result is some(slot) { @attempts(slot) < @tries }
   claim (result is none) == every slot: Slot { @attempts(slot) >= @tries }
 
-  // Slot b is only the fallback.
-  claim if @attempts(:a) < @tries { result == :a }
+  // The slot that isn't active is only the fallback.
+  claim if @attempts(@active()) < @tries { result == @active() }
 
-  if @tries_left(:a) > 0 { :a } else if @tries_left(:b) > 0 { :b } else { none }
+  active = @active()
+  spare = active.other()
+  if @tries_left(active) > 0 { active } else if @tries_left(spare) > 0 { spare } else { none }
 }
 
-// Otherwise an attempt or a reset of one slot would count for both.
+// Otherwise an attempt or a reset of one slot would count for both, or as a switch.
 claim Slot.a.block != Slot.b.block
+claim every slot: Slot { slot.block != switch_block }

@@ -10,6 +10,25 @@ test "a boots until it's used up, then b, then nothing" {
   expect with_spent(a: 0b11, b: 0b11).pick() is none
 }
 
+test "once b is active, it boots until it's used up, then a, then nothing" {
+  switches = Reading { set: 0xffff_fffe, cleared: 1 }
+  expect Counters { ..with_spent(a: 0b00, b: 0b01), switches }.pick() == :b
+  expect Counters { ..with_spent(a: 0b01, b: 0b11), switches }.pick() == :a
+  expect Counters { ..with_spent(a: 0b11, b: 0b11), switches }.pick() is none
+}
+
+test "each spent bit of the switch block changes the active slot, even a weak one" {
+  (set, cleared, active) = each<(u32, u32, Slot)>(
+    (0xffff_ffff, 0, :a),
+    (0xffff_fffe, 1, :b),
+    (0xffff_fffe, 0, :b),
+    (0xffff_fffc, 1, :a),
+    (0x8000_0000, 0x7fff_ffff, :b),
+    (0, 0xffff_ffff, :a),
+  )
+  expect Counters { ..Counters.erased(2), switches: Reading { set, cleared } }.active() == active
+}
+
 test "a slot whose last try was torn is used up" {
   var counters = with_spent(a: 0b11, b: 0)
   counters.blocks[0].cleared = 0b01
