@@ -4,13 +4,16 @@ import ./device { Device, Stop, is_all_fresh, is_fresh, only_falls_by_erase }
 import ./flash { Flash, Power }
 import ./slots { Counters, Slot }
 
-pub type Action = attempt(Slot) | tries(Slot) | pick | boot | reset(Slot)
-pub type Answer = tries_left(Count) | chosen(Slot)
+pub type Action = attempt(Slot) | tries(Slot) | pick | boot | reset(Slot) | status
+pub type Answer = tries_left(Count) | chosen(Slot) | status(Status)
+
+// `next` is the slot that would be picked, and `a` and `b` are the tries left.
+pub data Status { active: Slot, next: Slot?, a: Count, b: Count }
 
 pub fn Action.writes(self) -> Bool {
   match self {
     :attempt(_) | :boot | :reset(_) => true
-    :tries(_) | :pick => false
+    :tries(_) | :pick | :status => false
   }
 }
 
@@ -19,7 +22,7 @@ pub spec fn Action.spends(self, counters: Counters) -> Slot? {
   match self {
     :attempt(slot) => if counters.tries_left(slot) > 0 { slot } else { none }
     :boot => counters.pick()
-    :tries(_) | :pick | :reset(_) => none
+    :tries(_) | :pick | :reset(_) | :status => none
   }
 }
 
@@ -33,6 +36,12 @@ pub spec fn Action.answer(self, before: Counters, after: Counters) -> Answer? {
     }
     :tries(slot) | :reset(slot) => :tries_left(after.tries_left(slot))
     :pick | :boot => if before.pick() is some(slot) { :chosen(slot) } else { none }
+    :status => :status(Status {
+      active: after.active(),
+      next: after.pick(),
+      a: after.tries_left(:a),
+      b: after.tries_left(:b),
+    })
   }
 }
 
@@ -51,7 +60,7 @@ pub fn Action.perform(self, edit device: Device, power: Power) -> Answer {
   // A bit can go weak between actions, so each one reads the blocks that its answer depends on.
   claim match self {
     :attempt(slot) | :tries(slot) | :reset(slot) => is_fresh(device.counters, slot.block)
-    :pick | :boot => is_all_fresh(device.counters)
+    :pick | :boot | :status => is_all_fresh(device.counters)
   }
 
   // A slot that the chip shows as used up is never picked, and never written to.
@@ -169,14 +178,29 @@ pub fn Action.perform(self, edit device: Device, power: Power) -> Answer {
       device.reset(slot, power)
       :tries_left(device.counters.tries_left(slot))
     }
+    :status => {
+      device.read_all()
+      counters = device.counters
+      :status(Status {
+        active: counters.active(),
+        next: counters.pick(),
+        a: counters.tries_left(:a),
+        b: counters.tries_left(:b),
+      })
+    }
   }
 }
 
-// Just the number or the slot's name, so that a shell script can use it.
+pub fn Status.line(self) -> Text {
+  "active={@active.name} next={@next?.name else "none"} a={@a} b={@b}"
+}
+
+// Just the number, the slot's name or the status, so that a shell script can use it.
 pub fn Answer.value(self) -> Text {
   match self {
     :tries_left(count) => "{count}"
     :chosen(slot) => "{slot.name}"
+    :status(status) => status.line()
   }
 }
 
@@ -184,5 +208,6 @@ pub fn Answer.description(self) -> Text {
   match self {
     :tries_left(count) => "{count.with_noun("try", "tries")} left"
     :chosen(slot) => "slot {slot.name}"
+    :status(status) => status.line()
   }
 }

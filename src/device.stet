@@ -68,6 +68,12 @@ pub fn Device.new(saved: Counters) -> Device {
   device
 }
 
+pub fn Device.read_all(edit self) {
+  @read(Slot.a.block)
+  @read(Slot.b.block)
+  @read(switch_block)
+}
+
 pub fn Device.tries_left(edit self, slot: Slot) -> Count {
   claim is_fresh(@counters, slot.block) and result == @counters.tries_left(slot)
   claim @counters.only_differs_in(slot, old @counters)
@@ -189,12 +195,6 @@ fn Device.spend(edit self, slot: Slot, power: Power) {
   }
 
   @read_back(slot.block, word)
-}
-
-fn Device.read_all(edit self) {
-  @read(Slot.a.block)
-  @read(Slot.b.block)
-  @read(switch_block)
 }
 
 // Reads a block that hasn't been erased since it was last read.

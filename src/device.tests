@@ -124,6 +124,9 @@ test "a slot whose last bit has gone weak isn't picked, and has no tries" {
 
   device = with_last_try_lost()
   expect Action.tries(:a).perform(edit device, :steady) == :tries_left(0)
+
+  device = with_last_try_lost()
+  expect Action.status.perform(edit device, :steady).value() == "active=a next=b a=0 b=1"
 }
 
 test "a boot falls back to b if a's last bit has gone weak" {

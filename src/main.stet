@@ -46,6 +46,7 @@ type Command =
   | pick  // print the slot to boot
   | boot  // pick a slot, record its attempt, and print it
   | reset(slot: Slot)  // erase a slot's block after a good boot, and print its tries left
+  | status  // print the active slot, the slot to boot, and each one's tries left
   | replay(script: cli.FileOrDash)  // run a script of those actions, with power cuts
 
 data Init {
@@ -63,6 +64,7 @@ spec fn Command.action(self) -> Action? {
     :pick => :pick
     :boot => :boot
     :reset(slot) => :reset(slot)
+    :status => :status
     :init(_) | :replay(_) => none
   }
 }
@@ -140,6 +142,7 @@ fn run(chip: Path, command: Command) -> Text {
     :pick => perform(chip, :pick)
     :boot => perform(chip, :boot)
     :reset(slot) => perform(chip, :reset(slot))
+    :status => perform(chip, :status)
     :replay(file) => {
       // The whole script is parsed first, so one with a mistake changes nothing.
       steps = script.parse(io.reader_or_stdin(file.path()).read_all().utf8_lossy())
@@ -161,6 +164,7 @@ spec fn is_answer(output: Str, action: Action, was: Counters, now: Counters) -> 
   match action.answer(was, now) {
     some(:tries_left(count)) => output == "{count}\n"
     some(:chosen(slot)) => output == "{slot.name}\n"
+    some(:status(status)) => output == "{status.line()}\n"
     none => false
   }
 }

@@ -38,6 +38,7 @@ test "init gives three tries unless it's told, and never replaces a chip" with s
   with_chip(() => {
     expect run_command("other init") == CommandResult {}
     expect run_command("other tries b") == printed("3")
+    expect run_command("other status") == printed("active=a next=a a=3 b=3")
 
     expect run_command("chip attempt a") == printed("1")
     expect run_command("chip init") == refused(2, "\"chip\": it already exists")
@@ -126,6 +127,7 @@ test "a weak bit in the file is a spent attempt, and only a write changes the fi
     write_file("chip", torn)
     expect run_command("chip tries a") == printed("2")
     expect run_command("chip pick") == printed("a")
+    expect run_command("chip status") == printed("active=a next=a a=2 b=0")
     expect run_command("chip attempt b") == refused(1, "slot b has no tries left")
     expect read_file("chip") == torn
 
@@ -142,7 +144,10 @@ test "the file's switch block says which slot is active, and a save keeps it" wi
     blocks = `"blocks":[{"set":4294967295,"cleared":0},{"set":4294967295,"cleared":0}]`
     write_file("chip", "\{\"tries\":1,{blocks},{switches}}")
     expect run_command("chip boot") == printed("b")
-    expect run_command("chip boot") == printed("a")
+    expect run_command("chip status") == printed("active=b next=a a=1 b=0")
+    expect run_command("chip replay -", input: "boot\n")
+      == printed("boot                   slot a                       a=0 b=0 active=b")
+    expect run_command("chip status") == printed("active=b next=none a=0 b=0")
     expect read_file("chip") is some(saved) and saved.contains(switches)
   })
 }

@@ -8,7 +8,7 @@ import ./slots { Counters, Slot }
 pub data Step { action: Action, power: Power }
 
 pub table Problem | message: LogLine {
-  unknown_action  | "expected attempt SLOT, tries SLOT, pick, boot or reset SLOT"
+  unknown_action  | "expected attempt SLOT, tries SLOT, pick, boot, reset SLOT or status"
   unknown_slot    | "expected slot a or b"
   unknown_cut     | "expected cut before, cut halfway, cut after or the end of the line"
   nothing_to_cut  | "only attempt, boot and reset make a write that can be cut"
@@ -38,6 +38,7 @@ fn parse_step(words: [Str]) -> Step {
     ["reset", slot, ..] => (:reset(parse_slot(slot)), 2)
     ["pick", ..] => (:pick, 1)
     ["boot", ..] => (:boot, 1)
+    ["status", ..] => (:status, 1)
     else => fail Problem.unknown_action
   }
 
@@ -63,6 +64,7 @@ fn Step.line(self) -> Text {
     :reset(slot) => "reset {slot.name}"
     :pick => "pick"
     :boot => "boot"
+    :status => "status"
   }
 
   match @power {
@@ -102,7 +104,7 @@ pub spec fn boots_are_paid(steps: [Step], before: Counters, after: Counters) -> 
 }
 
 // Runs every step, since the power comes back after a cut. Returns a line for each, with the step,
-// what came of it, and both counters' bits.
+// what came of it, both counters' bits, and a mark if b is active.
 pub fn replay(edit device: Device, steps: [Step]) -> Text {
   // Each step is performed once, in order, and with its own power.
   claim Action.perform.calls.size == steps.size
@@ -122,7 +124,8 @@ pub fn replay(edit device: Device, steps: [Step]) -> Text {
 
     outcome = step.action.perform(edit device, step.power).description() catch stop { "{stop}" }
     report.add("{step.line().pad_end(23)}{outcome.pad_end(29)}")
-    report.add("a={device.counters.bits(:a)} b={device.counters.bits(:b)}\n")
+    report.add("a={device.counters.bits(:a)} b={device.counters.bits(:b)}")
+    report.add(if device.counters.active() == :b { " active=b\n" } else { "\n" })
   }
 
   report

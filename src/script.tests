@@ -3,7 +3,7 @@ import ./slots { Counters }
 
 test "every step can be written and read back" (action: Action, power: Power) {
   step = Step { action, power }
-  if action is :pick | :tries(_) and power != :steady {
+  if action is :pick | :tries(_) | :status and power != :steady {
     expect parse(step.line()) fails InvalidLine { line_number: 1, problem: :nothing_to_cut }
   } else {
     expect parse(step.line()) == [step]
@@ -34,6 +34,7 @@ fn Model.outcome(edit self, step: Step) -> Text {
   next = Slot.all.first_where(slot => @left[slot] > 0)
   match step.action {
     :tries(slot) => @tries_text(slot)
+    :status => "active=a next={next?.name else "none"} a={@left[:a]} b={@left[:b]}"
     :pick | :boot => {
       slot = next else return "neither slot has tries left"
       if step.action == :pick { return "slot {slot.name}" }
