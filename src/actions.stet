@@ -4,7 +4,7 @@ import ./device { Device, Stop, is_all_fresh, is_fresh, only_falls_by_erase }
 import ./flash { Flash, Power }
 import ./slots { Counters, Slot }
 
-pub type Action = attempt(Slot) | tries(Slot) | pick | boot | reset(Slot) | status
+pub type Action = attempt(Slot) | tries(Slot) | pick | boot | reset(Slot) | retire(Slot) | status
 pub type Answer = tries_left(Count) | chosen(Slot) | status(Status)
 
 // `next` is the slot that would be picked, and `a` and `b` are the tries left.
@@ -12,17 +12,26 @@ pub data Status { active: Slot, next: Slot?, a: Count, b: Count }
 
 pub fn Action.writes(self) -> Bool {
   match self {
-    :attempt(_) | :boot | :reset(_) => true
+    :attempt(_) | :boot | :reset(_) | :retire(_) => true
     :tries(_) | :pick | :status => false
   }
 }
 
-// The slot whose try this action should spend. It's none if there's no try to spend.
+// The slot on which this action should record an attempt. It's none if there's no try to spend.
 pub spec fn Action.spends(self, counters: Counters) -> Slot? {
   match self {
     :attempt(slot) => if counters.tries_left(slot) > 0 { slot } else { none }
     :boot => counters.pick()
-    :tries(_) | :pick | :reset(_) | :status => none
+    :tries(_) | :pick | :reset(_) | :retire(_) | :status => none
+  }
+}
+
+// The tries that this action should cost a slot, once its write has begun.
+pub spec fn Action.cost(self, counters: Counters, slot: Slot) -> Int {
+  if self == :retire(slot) and counters.tries_left(slot.other()) > 0 {
+    counters.tries_left(slot)
+  } else {
+    Int(@spends(counters) == slot)
   }
 }
 
@@ -36,6 +45,11 @@ pub spec fn Action.answer(self, before: Counters, after: Counters) -> Answer? {
     }
     :tries(slot) | :reset(slot) => :tries_left(after.tries_left(slot))
     :pick | :boot => if before.pick() is some(slot) { :chosen(slot) } else { none }
+    :retire(slot) => if before.tries_left(slot) > 0 and before.tries_left(slot.other()) == 0 {
+      none
+    } else {
+      :tries_left(0)
+    }
     :status => :status(Status {
       active: after.active(),
       next: after.pick(),
@@ -49,7 +63,7 @@ pub fn Action.perform(self, edit device: Device, power: Power) -> Answer {
   claim device.counters.tries == old device.counters.tries
 
   // The answer is the one that it owes. A choice follows the chip, which may have lost a bit.
-  claim if succeeds and (self is not :pick | :boot or flash.lost_no_bit()) {
+  claim if succeeds and (self is not :pick | :boot | :retire(_) or flash.lost_no_bit()) {
     result == @answer(old device.counters, device.counters)
   }
 
@@ -57,9 +71,14 @@ pub fn Action.perform(self, edit device: Device, power: Power) -> Answer {
     last Device.pick returned slot and result == :chosen(slot)
   }
 
+  claim if succeeds and self is :retire(slot) {
+    result == :tries_left(0) and device.counters.tries_left(slot) == 0
+  }
+
   // A bit can go weak between actions, so each one reads the blocks that its answer depends on.
   claim match self {
     :attempt(slot) | :tries(slot) | :reset(slot) => is_fresh(device.counters, slot.block)
+    :retire(_) => every slot: Slot { is_fresh(device.counters, slot.block) }
     :pick | :boot | :status => is_all_fresh(device.counters)
   }
 
@@ -96,12 +115,14 @@ pub fn Action.perform(self, edit device: Device, power: Power) -> Answer {
     }
   }
 
-  claim if succeeds and @writes() { power == :steady }
+  claim if succeeds and @writes() {
+    power == :steady or (self is :retire(_) and Flash.program never called)
+  }
 
-  // Nothing else costs a try, and a reset gives them all back.
+  // Nothing else costs a try but a retirement, and a reset gives them all back.
   claim if flash.lost_no_bit() {
     every slot: Slot {
-      cost = Int(@spends(old device.counters) == slot and power != :cut_before)
+      cost = if power == :cut_before { 0 } else { @cost(old device.counters, slot) }
       (self == :reset(slot) and power != :cut_before)
         or device.counters.attempts(slot) == (old device.counters).attempts(slot) + cost
     }
@@ -111,15 +132,26 @@ pub fn Action.perform(self, edit device: Device, power: Power) -> Answer {
     device.counters.tries_left(slot) == device.counters.tries
   }
 
-  // It asks the chip to clear at most one set bit, in the slot that was named or picked.
+  // A retirement never takes away the device's last try.
+  claim if self is :retire(slot) and Flash.program called {
+    device.counters.tries_left(slot.other()) > 0
+  }
+
+  // It makes at most one write, to the slot that was named or picked. That clears one set bit, or
+  // for a retirement, one for each try left.
   claim Flash.program.calls.size <= 1
   claim before Flash.program(_, written, word, _) {
     last Flash.read(block: written) returned reading
-      and word.count_ones() == reading.set.count_ones() - 1
+      and reading.set.count_ones() - word.count_ones()
+        == if self is :retire(_) {
+          (old device.counters).tries - counter.attempts(reading)
+        } else {
+          1
+        }
   }
 
   claim before Flash.program(_, written, _, _) {
-    (self is :attempt(named) and written == named.block)
+    (self is :attempt(named) | :retire(named) and written == named.block)
       or (self == :boot and last Device.pick returned picked and written == picked.block)
   }
 
@@ -176,6 +208,10 @@ pub fn Action.perform(self, edit device: Device, power: Power) -> Answer {
     :boot => :chosen(device.boot(power))
     :reset(slot) => {
       device.reset(slot, power)
+      :tries_left(device.counters.tries_left(slot))
+    }
+    :retire(slot) => {
+      device.retire(slot, power)
       :tries_left(device.counters.tries_left(slot))
     }
     :status => {

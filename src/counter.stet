@@ -34,6 +34,16 @@ pub fn next_word(block: Reading) -> u32 {
   block.set & (block.set - 1)
 }
 
+// Returns the word that spends every try that's left, by clearing the lowest bits that are set.
+pub fn final_word(block: Reading, tries: Tries) -> u32 {
+  claim (result & ~block.set) == 0
+  claim result.count_ones() == block.set.count_ones() - tries_left(block, tries)
+
+  var word = block.set
+  for _ in 0..tries_left(block, tries) { word = next_word(Reading { set: word, cleared: 0 }) }
+  word
+}
+
 // The count can only go down if a spent bit is set again.
 pub proof fn count_never_falls(before: Reading, after: Reading) {
   require (after.set & ~before.set) == 0

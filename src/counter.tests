@@ -17,3 +17,10 @@ test "the next word clears the lowest set bit, and any weak ones" {
   expect next_word(Reading { set: 0xffff_fffb, cleared: 0 }) == 0xffff_fffa
   expect next_word(Reading { set: 0x8000_0000, cleared: 0 }) == 0
 }
+
+test "the final word clears a set bit for each try left, from the lowest, and any weak ones" {
+  expect final_word(erased, 3) == 0xffff_fff8
+  expect final_word(Reading { set: 0xffff_fffd, cleared: 0 }, 4) == 0xffff_fff0
+  expect final_word(Reading { set: 0x7fff_ffff, cleared: 0 }, 3) == 0x7fff_fffc
+  expect final_word(erased, 32) == 0
+}

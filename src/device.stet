@@ -4,13 +4,14 @@ import ./flash { Block, Chip, Flash, NeedsErase, Power, PowerLost, Reading }
 import ./slots { Counters, Slot, switch_block }
 
 // Why a step didn't happen, or didn't finish.
-pub type Stop = used_up(Slot) | nothing_to_boot | power_lost
+pub type Stop = used_up(Slot) | nothing_to_boot | only_slot_left(Slot) | power_lost
 
 pub Stop is Shown {
   fn text(self) -> LogLine {
     match self {
       :used_up(slot) => "slot {slot.name} has no tries left"
       :nothing_to_boot => "neither slot has tries left"
+      :only_slot_left(slot) => "only slot {slot.name} has tries left"
       :power_lost => "power lost"
     }
   }
@@ -135,7 +136,7 @@ pub fn Device.attempt(edit self, slot: Slot, power: Power) {
 
   @read(slot.block)
   if @counters.tries_left(slot) == 0 { fail Stop.used_up(slot) }
-  @spend(slot, power)
+  @spend(slot.block, power)
 }
 
 // Picks a slot and records its attempt, as a bootloader does before it jumps there.
@@ -149,7 +150,7 @@ pub fn Device.boot(edit self, power: Power) -> Slot {
   claim Flash.erase never called
 
   slot = @pick()
-  @spend(slot, power)
+  @spend(slot.block, power)
   slot
 }
 
@@ -176,17 +177,54 @@ pub fn Device.reset(edit self, slot: Slot, power: Power) {
   @read_expecting(slot.block, spent: 0)
 }
 
-// Clears one bit of a slot that has just been read, and found to have a try.
-fn Device.spend(edit self, slot: Slot, power: Power) {
-  word = counter.next_word(@counters.blocks[slot.block])
-  @chip.program(slot.block, word, power) catch failure {
+// Uses a slot up in one write, so that a half-written image can't boot.
+pub fn Device.retire(edit self, slot: Slot, power: Power) {
+  claim if succeeds { @counters.tries_left(slot) == 0 }
+
+  // It makes at most one write, which spends just the tries that the slot has left. It only does so
+  // while the other slot has a try.
+  claim Flash.program.calls.size <= 1 and Flash.erase never called
+  claim before Flash.program(_, written, word, _) {
+    written == slot.block
+      and last Flash.read(block: written) returned reading
+      and counter.attempts(reading) < (old @counters).tries
+      and word.count_ones() == flash.block_bits - (old @counters).tries
+      and last Flash.read(block: slot.other().block) returned other
+      and counter.attempts(other) < (old @counters).tries
+  }
+
+  // Once that write has begun, the slot is used up, even if the power fails and tears it.
+  claim if fails {
+    (fails Stop.power_lost and power != :steady)
+      or (fails Stop.only_slot_left(slot)
+        and @counters.tries_left(slot) > 0
+        and @counters.tries_left(slot.other()) == 0
+        and Flash.program never called)
+  }
+
+  claim if fails Stop.power_lost and power != :cut_before { @counters.tries_left(slot) == 0 }
+
+  @read(slot.other().block)
+  @read(slot.block)
+  if @counters.tries_left(slot) == 0 { return }
+  if @counters.tries_left(slot.other()) == 0 { fail Stop.only_slot_left(slot) }
+  @program(slot.block, counter.final_word(@counters.reading(slot.block), @counters.tries), power)
+}
+
+// Clears one bit of a block that has just been read, and found to have one set.
+fn Device.spend(edit self, block: Block, power: Power) {
+  @program(block, counter.next_word(@counters.reading(block)), power)
+}
+
+fn Device.program(edit self, block: Block, word: u32, power: Power) {
+  @chip.program(block, word, power) catch failure {
     match failure {
       NeedsErase(_) => panic("the chip refused a word that only clears bits")
       PowerLost(_) => {
         match power {
           :steady => panic("the chip lost power that wasn't cut")
-          :cut_before => @read(slot.block)
-          :cut_halfway | :cut_after => @read_back(slot.block, word)
+          :cut_before => @read(block)
+          :cut_halfway | :cut_after => @read_back(block, word)
         }
 
         fail Stop.power_lost
@@ -194,7 +232,7 @@ fn Device.spend(edit self, slot: Slot, power: Power) {
     }
   }
 
-  @read_back(slot.block, word)
+  @read_back(block, word)
 }
 
 // Reads a block that hasn't been erased since it was last read.

@@ -86,6 +86,20 @@ test "whatever the chip held, a slot boots exactly as often as it has tries" (sa
   expect device.boot(:steady) fails Stop.nothing_to_boot
 }
 
+test "a retirement uses the slot up in one write, even if that's torn" {
+  (power, bits) = each<(Power, Str)>(
+    (:steady, "0000"),
+    (:cut_before, "?111"),
+    (:cut_halfway, "00??"),
+    (:cut_after, "0000"),
+  )
+  var device = Device(Counters.erased(4))
+  device.damage(Slot.a.block, Reading { set: 0xffff_fffe, cleared: 0 })
+  device.retire(:a, power) catch Stop.power_lost {}
+  expect device.counters.bits(:a) == bits and device.counters.bits(:b) == "1111"
+  expect Flash.program.calls.size == 1 and Flash.erase never called
+}
+
 // Otherwise the claims that assume `flash.lost_no_bit` would say nothing about this chip.
 test "the simulator loses no bit, unless an erase is torn" (
   saved: Counters,
@@ -133,6 +147,16 @@ test "a boot falls back to b if a's last bit has gone weak" {
   var device = with_last_try_lost()
   expect device.boot(:steady) == :b
   expect device.left() == (0, 0)
+}
+
+test "a slot isn't retired if the other's last bit has gone weak" {
+  power = each(Power.all)
+  var device = with_last_try_lost()
+  expect device.retire(:b, power) fails Stop.only_slot_left(:b)
+
+  device = with_last_try_lost()
+  device.retire(:a, power)
+  expect device.left() == (0, 1) and Flash.program never called
 }
 
 test "a chip that erases after its power was cut stops the device" {

@@ -46,6 +46,7 @@ type Command =
   | pick  // print the slot to boot
   | boot  // pick a slot, record its attempt, and print it
   | reset(slot: Slot)  // erase a slot's block after a good boot, and print its tries left
+  | retire(slot: Slot)  // use a slot up before its image is written, and print 0
   | status  // print the active slot, the slot to boot, and each one's tries left
   | replay(script: cli.FileOrDash)  // run a script of those actions, with power cuts
 
@@ -64,6 +65,7 @@ spec fn Command.action(self) -> Action? {
     :pick => :pick
     :boot => :boot
     :reset(slot) => :reset(slot)
+    :retire(slot) => :retire(slot)
     :status => :status
     :init(_) | :replay(_) => none
   }
@@ -142,6 +144,7 @@ fn run(chip: Path, command: Command) -> Text {
     :pick => perform(chip, :pick)
     :boot => perform(chip, :boot)
     :reset(slot) => perform(chip, :reset(slot))
+    :retire(slot) => perform(chip, :retire(slot))
     :status => perform(chip, :status)
     :replay(file) => {
       // The whole script is parsed first, so one with a mistake changes nothing.
@@ -154,7 +157,7 @@ fn run(chip: Path, command: Command) -> Text {
 // Whether the action leaves each slot just the tries that it should, when the power is steady.
 spec fn leaves(action: Action, was: Counters, now: Counters) -> Bool {
   every slot: Slot {
-    cost = Int(action.spends(was) == slot)
+    cost = action.cost(was, slot)
     now.tries_left(slot)
       == if action == :reset(slot) { was.tries } else { was.tries_left(slot) - cost }
   }
@@ -183,7 +186,8 @@ fn perform(chip: Path, action: Action) -> Text {
   // The answer and the saved counts are the right ones for what the file held.
   claim if succeeds and action.writes() and flash.lost_no_bit() {
     any was: Counters, now: Counters {
-      chip_file.has_saved(chip, was, now)
+      (chip_file.has_saved(chip, was, now)
+          or (action is :retire(_) and chip_file.has_read(chip, was) and now == was))
         and leaves(action, was, now)
         and is_answer(result, action, was, now)
     }
@@ -203,7 +207,12 @@ fn perform(chip: Path, action: Action) -> Text {
   }
 
   answer = if action.writes() {
-    chip_file.change(chip, (edit device) => action.perform(edit device, :steady))
+    // Retiring a slot that's used up writes nothing, so it leaves the file alone too.
+    chip_file.change(
+      chip,
+      (edit device) => action.perform(edit device, :steady),
+      only_if_changed: action is :retire(_),
+    )
   } else {
     var device = chip_file.open(chip)
     action.perform(edit device, :steady)

@@ -34,6 +34,15 @@ test "the counts last from command to command" with scenarios {
   })
 }
 
+test "the active slot may be retired, and stays active" with scenarios {
+  with_chip(() => {
+    expect run_command("chip retire a") == printed("0")
+    expect run_command("chip status") == printed("active=a next=b a=0 b=2")
+    expect run_command("chip retire b") == refused(1, "only slot b has tries left")
+    expect run_command("chip boot") == printed("b")
+  })
+}
+
 test "init gives three tries unless it's told, and never replaces a chip" with scenarios {
   with_chip(() => {
     expect run_command("other init") == CommandResult {}
@@ -129,6 +138,8 @@ test "a weak bit in the file is a spent attempt, and only a write changes the fi
     expect run_command("chip pick") == printed("a")
     expect run_command("chip status") == printed("active=a next=a a=2 b=0")
     expect run_command("chip attempt b") == refused(1, "slot b has no tries left")
+    expect run_command("chip retire b") == printed("0")
+    expect run_command("chip retire a") == refused(1, "only slot a has tries left")
     expect read_file("chip") == torn
 
     expect run_command("chip attempt a") == printed("1")
@@ -191,6 +202,12 @@ test "a replay beside another command loses no attempt" with scenarios {
       check_concurrent(other, replay)
     }
   })
+}
+
+test "a retirement beside another command never takes the last try" with scenarios {
+  set_time_limit(120s)
+  other = each("chip retire b", "chip retire a", "chip boot")
+  with_chip(() => check_concurrent("chip retire a", other))
 }
 
 test "of two inits at once, only one makes the chip" with scenarios {

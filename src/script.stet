@@ -8,10 +8,10 @@ import ./slots { Counters, Slot }
 pub data Step { action: Action, power: Power }
 
 pub table Problem | message: LogLine {
-  unknown_action  | "expected attempt SLOT, tries SLOT, pick, boot, reset SLOT or status"
+  unknown_action  | "expected attempt SLOT, tries SLOT, pick, boot, reset SLOT, retire SLOT or status"
   unknown_slot    | "expected slot a or b"
   unknown_cut     | "expected cut before, cut halfway, cut after or the end of the line"
-  nothing_to_cut  | "only attempt, boot and reset make a write that can be cut"
+  nothing_to_cut  | "only attempt, boot, reset and retire make a write that can be cut"
 }
 
 pub data InvalidLine { line_number: Int, problem: Problem }
@@ -36,6 +36,7 @@ fn parse_step(words: [Str]) -> Step {
     ["attempt", slot, ..] => (:attempt(parse_slot(slot)), 2)
     ["tries", slot, ..] => (:tries(parse_slot(slot)), 2)
     ["reset", slot, ..] => (:reset(parse_slot(slot)), 2)
+    ["retire", slot, ..] => (:retire(parse_slot(slot)), 2)
     ["pick", ..] => (:pick, 1)
     ["boot", ..] => (:boot, 1)
     ["status", ..] => (:status, 1)
@@ -62,6 +63,7 @@ fn Step.line(self) -> Text {
     :attempt(slot) => "attempt {slot.name}"
     :tries(slot) => "tries {slot.name}"
     :reset(slot) => "reset {slot.name}"
+    :retire(slot) => "retire {slot.name}"
     :pick => "pick"
     :boot => "boot"
     :status => "status"

@@ -56,6 +56,12 @@ fn Model.outcome(edit self, step: Step) -> Text {
 
       if step.power == :steady { @tries_text(slot) } else { "power lost" }
     }
+    :retire(slot) => {
+      if @left[slot] == 0 { return "0 tries left" }
+      if @left[slot] == @left[:a] + @left[:b] { return "only slot {slot.name} has tries left" }
+      if step.power != :cut_before { @left[slot] = 0 }
+      if step.power == :steady { "0 tries left" } else { "power lost" }
+    }
   }
 }
 
