@@ -1,10 +1,19 @@
 // What a command can ask of the device, and the answers that it prints.
 import ./counter { Count }
-import ./device { Device, Stop, is_all_fresh, is_fresh, only_falls_by_erase }
+import ./device { Device, Stop, is_all_fresh, is_fresh, may_switch_to, only_falls_by_erase }
 import ./flash { Flash, Power }
-import ./slots { Counters, Slot }
+import ./slots { Counters, Slot, switch_block }
 
-pub type Action = attempt(Slot) | tries(Slot) | pick | boot | reset(Slot) | retire(Slot) | status
+pub type Action =
+  | attempt(Slot)
+  | tries(Slot)
+  | pick
+  | boot
+  | reset(Slot)
+  | activate(Slot)
+  | retire(Slot)
+  | status
+
 pub type Answer = tries_left(Count) | chosen(Slot) | status(Status)
 
 // `next` is the slot that would be picked, and `a` and `b` are the tries left.
@@ -12,7 +21,7 @@ pub data Status { active: Slot, next: Slot?, a: Count, b: Count }
 
 pub fn Action.writes(self) -> Bool {
   match self {
-    :attempt(_) | :boot | :reset(_) | :retire(_) => true
+    :attempt(_) | :boot | :reset(_) | :activate(_) | :retire(_) => true
     :tries(_) | :pick | :status => false
   }
 }
@@ -22,7 +31,7 @@ pub spec fn Action.spends(self, counters: Counters) -> Slot? {
   match self {
     :attempt(slot) => if counters.tries_left(slot) > 0 { slot } else { none }
     :boot => counters.pick()
-    :tries(_) | :pick | :reset(_) | :retire(_) | :status => none
+    :tries(_) | :pick | :reset(_) | :activate(_) | :retire(_) | :status => none
   }
 }
 
@@ -35,6 +44,15 @@ pub spec fn Action.cost(self, counters: Counters, slot: Slot) -> Int {
   }
 }
 
+pub spec fn Action.resets(self, slot: Slot) -> Bool {
+  self == :reset(slot) or self == :activate(slot)
+}
+
+// The power that the erase of a slot should get. It isn't cut if a switch is to follow.
+spec fn Action.erase_power(self, active: Slot, power: Power) -> Power {
+  if self == :activate(active.other()) { :steady } else { power }
+}
+
 // The answer that this action owes, given the counters before and after. None is a refusal.
 pub spec fn Action.answer(self, before: Counters, after: Counters) -> Answer? {
   match self {
@@ -43,7 +61,7 @@ pub spec fn Action.answer(self, before: Counters, after: Counters) -> Answer? {
     } else {
       none
     }
-    :tries(slot) | :reset(slot) => :tries_left(after.tries_left(slot))
+    :tries(slot) | :reset(slot) | :activate(slot) => :tries_left(after.tries_left(slot))
     :pick | :boot => if before.pick() is some(slot) { :chosen(slot) } else { none }
     :retire(slot) => if before.tries_left(slot) > 0 and before.tries_left(slot.other()) == 0 {
       none
@@ -78,6 +96,8 @@ pub fn Action.perform(self, edit device: Device, power: Power) -> Answer {
   // A bit can go weak between actions, so each one reads the blocks that its answer depends on.
   claim match self {
     :attempt(slot) | :tries(slot) | :reset(slot) => is_fresh(device.counters, slot.block)
+    :activate(slot) =>
+      is_fresh(device.counters, slot.block) and is_fresh(device.counters, switch_block)
     :retire(_) => every slot: Slot { is_fresh(device.counters, slot.block) }
     :pick | :boot | :status => is_all_fresh(device.counters)
   }
@@ -88,13 +108,16 @@ pub fn Action.perform(self, edit device: Device, power: Power) -> Answer {
   }
 
   claim before Flash.program(_, written, _, _) {
-    last Flash.read(block: written) returned reading
-      and counter.attempts(reading) < (old device.counters).tries
+    written == switch_block
+      or (last Flash.read(block: written) returned reading
+        and counter.attempts(reading) < (old device.counters).tries)
   }
 
-  // With steady power, it only refuses for want of a try, even if the chip has lost a bit.
+  // With steady power, it only refuses for want of a try, even if the chip has lost a bit. The one
+  // exception is an activation on a chip whose erase doesn't work.
   claim if fails and (not @writes() or power == :steady) {
     @answer(device.counters, device.counters) is none
+      or (self is :activate(_) and fails Stop.erase_failed)
   }
 
   claim if fails and (not @writes() or power == :steady) and flash.lost_no_bit() {
@@ -123,12 +146,14 @@ pub fn Action.perform(self, edit device: Device, power: Power) -> Answer {
   claim if flash.lost_no_bit() {
     every slot: Slot {
       cost = if power == :cut_before { 0 } else { @cost(old device.counters, slot) }
-      (self == :reset(slot) and power != :cut_before)
+      (@resets(slot) and @erase_power((old device.counters).active(), power) != :cut_before)
         or device.counters.attempts(slot) == (old device.counters).attempts(slot) + cost
     }
   }
 
-  claim if self is :reset(slot) and power is :steady | :cut_after and flash.lost_no_bit() {
+  claim if self is :reset(slot) | :activate(slot)
+      and @erase_power((old device.counters).active(), power) is :steady | :cut_after
+      and flash.lost_no_bit() {
     device.counters.tries_left(slot) == device.counters.tries
   }
 
@@ -137,8 +162,8 @@ pub fn Action.perform(self, edit device: Device, power: Power) -> Answer {
     device.counters.tries_left(slot.other()) > 0
   }
 
-  // It makes at most one write, to the slot that was named or picked. That clears one set bit, or
-  // for a retirement, one for each try left.
+  // It makes at most one write, to the slot that was named or picked, or for a switch. That clears
+  // one set bit, or for a retirement, one for each try left.
   claim Flash.program.calls.size <= 1
   claim before Flash.program(_, written, word, _) {
     last Flash.read(block: written) returned reading
@@ -153,6 +178,7 @@ pub fn Action.perform(self, edit device: Device, power: Power) -> Answer {
   claim before Flash.program(_, written, _, _) {
     (self is :attempt(named) | :retire(named) and written == named.block)
       or (self == :boot and last Device.pick returned picked and written == picked.block)
+      or (self is :activate(slot) and written == switch_block and may_switch_to(slot))
   }
 
   // Work on one slot leaves the other's bits alone.
@@ -169,11 +195,19 @@ pub fn Action.perform(self, edit device: Device, power: Power) -> Answer {
 
   // Each write is cut just where it was asked to be.
   claim before Flash.program(_, _, _, given) { given == power }
-  claim before Flash.erase(_, _, given) { given == power }
+  claim before Flash.erase(_, block, given) {
+    if self is :activate(slot) and block == slot.block {
+      last Flash.read(block: switch_block) returned switches
+        and given == @erase_power(slots.active_slot(switches), power)
+    } else {
+      given == power
+    }
+  }
 
-  // Only a slot's own reset can lower its count, and only once its erase has begun.
+  // Only a slot's own reset or activation can lower its count, and only once its erase has begun.
   claim every slot: Slot {
     (self == :reset(slot) and power != :cut_before)
+      or self == :activate(slot)
       or device.counters.attempts(slot) >= (old device.counters).attempts(slot)
   }
 
@@ -194,9 +228,17 @@ pub fn Action.perform(self, edit device: Device, power: Power) -> Answer {
       and device.counters.tries_left(slot) < (old device.counters).tries_left(slot)
   }
 
-  // Nothing but a reset erases, and only its own slot's block.
-  claim if self is not :reset(_) { Flash.erase never called }
-  claim before Flash.erase(_, block, _) { self is :reset(slot) and block == slot.block }
+  // Nothing but a reset or an activation erases. It erases its own slot's block, and the switch
+  // block only to make room for a switch, once all its bits are spent.
+  claim if self is not :reset(_) | :activate(_) { Flash.erase never called }
+  claim before Flash.erase(_, block, _) {
+    (self is :reset(slot) | :activate(slot) and block == slot.block)
+      or (self is :activate(slot)
+        and block == switch_block
+        and may_switch_to(slot)
+        and last Flash.read(block: switch_block) returned switches
+        and switches.set == 0)
+  }
 
   match self {
     :attempt(slot) => {
@@ -208,6 +250,10 @@ pub fn Action.perform(self, edit device: Device, power: Power) -> Answer {
     :boot => :chosen(device.boot(power))
     :reset(slot) => {
       device.reset(slot, power)
+      :tries_left(device.counters.tries_left(slot))
+    }
+    :activate(slot) => {
+      device.activate(slot, power)
       :tries_left(device.counters.tries_left(slot))
     }
     :retire(slot) => {

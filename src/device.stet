@@ -1,10 +1,10 @@
 // The firmware's side of the counters: the only code that reads or writes the chip.
 import ./counter { Count }
 import ./flash { Block, Chip, Flash, NeedsErase, Power, PowerLost, Reading }
-import ./slots { Counters, Slot, switch_block }
+import ./slots { Counters, Slot, active_slot, switch_block }
 
 // Why a step didn't happen, or didn't finish.
-pub type Stop = used_up(Slot) | nothing_to_boot | only_slot_left(Slot) | power_lost
+pub type Stop = used_up(Slot) | nothing_to_boot | only_slot_left(Slot) | erase_failed | power_lost
 
 pub Stop is Shown {
   fn text(self) -> LogLine {
@@ -12,6 +12,7 @@ pub Stop is Shown {
       :used_up(slot) => "slot {slot.name} has no tries left"
       :nothing_to_boot => "neither slot has tries left"
       :only_slot_left(slot) => "only slot {slot.name} has tries left"
+      :erase_failed => "an erase left bits spent"
       :power_lost => "power lost"
     }
   }
@@ -51,6 +52,14 @@ pub spec fn is_all_fresh(counters: Counters) -> Bool {
 pub spec fn is_unchanged(before: Counters, after: Counters) -> Bool {
   after.active() == before.active()
     and every slot: Slot { after.attempts(slot) == before.attempts(slot) }
+}
+
+// Whether the latest reads show that the slot isn't active yet, and has all its tries.
+pub spec fn may_switch_to(slot: Slot) -> Bool {
+  last Flash.read(block: switch_block) returned switches
+    and active_slot(switches) != slot
+    and last Flash.read(block: slot.block) returned reading
+    and counter.attempts(reading) == 0
 }
 
 pub fn Device.new(saved: Counters) -> Device {
@@ -169,12 +178,35 @@ pub fn Device.reset(edit self, slot: Slot, power: Power) {
 
   claim if power == :cut_before { @counters.attempts(slot) >= (old @counters).attempts(slot) }
 
-  @chip.erase(slot.block, power) catch PowerLost {} {
-    if power == :cut_before { @read(slot.block) } else { @read_expecting(slot.block, spent: 0) }
-    fail Stop.power_lost
+  @erase(slot.block, power)
+}
+
+// Resets a slot, and then makes it the active one. If that takes a switch, a cut falls on the
+// switch, or on the erase that makes room for it.
+pub fn Device.activate(edit self, slot: Slot, power: Power) {
+  claim if succeeds { power == :steady }
+  claim if fails {
+    (fails Stop.power_lost and power != :steady)
+      or (fails Stop.erase_failed and not flash.lost_no_bit())
   }
 
-  @read_expecting(slot.block, spent: 0)
+  claim @counters.blocks[slot.other().block] == (old @counters).blocks[slot.other().block]
+
+  @read(switch_block)
+  if @counters.active() == slot { return @reset(slot, power) }
+
+  @reset(slot, :steady)
+  if @counters.attempts(slot) > 0 { fail Stop.erase_failed }
+
+  if @counters.reading(switch_block).set == 0 {
+    @erase(switch_block, power)
+
+    // Any bits that a worn block keeps spent still count as switches.
+    if @counters.active() == slot { return }
+    if @counters.reading(switch_block).set == 0 { fail Stop.erase_failed }
+  }
+
+  @spend(switch_block, power)
 }
 
 // Uses a slot up in one write, so that a half-written image can't boot.
@@ -233,6 +265,15 @@ fn Device.program(edit self, block: Block, word: u32, power: Power) {
   }
 
   @read_back(block, word)
+}
+
+fn Device.erase(edit self, block: Block, power: Power) {
+  @chip.erase(block, power) catch PowerLost {} {
+    if power == :cut_before { @read(block) } else { @read_expecting(block, spent: 0) }
+    fail Stop.power_lost
+  }
+
+  @read_expecting(block, spent: 0)
 }
 
 // Reads a block that hasn't been erased since it was last read.

@@ -36,6 +36,20 @@ OwnPower is Flash {
   fn erase(self, edit chip: Chip, block: flash.Block, _power: Power) { chip.erase(block, @power) }
 }
 
+// The simulator, except that an erase of this block leaves it with only these bits set.
+type Worn { block: Block, set: u32 }
+
+Worn is Flash {
+  forward holding, read, program
+
+  fn erase(self, edit chip: Chip, block: Block, power: Power) {
+    chip.erase(block, power)
+    if block == @block {
+      chip.program(block, @set, :steady) catch _ {}
+    }
+  }
+}
+
 test "each attempt costs one try, with no erase, until the slot is used up" {
   tries = each(1, 3, 32)
   var device = Device(Counters.erased(tries))
@@ -98,6 +112,77 @@ test "a retirement uses the slot up in one write, even if that's torn" {
   device.retire(:a, power) catch Stop.power_lost {}
   expect device.counters.bits(:a) == bits and device.counters.bits(:b) == "1111"
   expect Flash.program.calls.size == 1 and Flash.erase never called
+}
+
+test "a switch counts once its write has begun, and the slot's erase always finishes" {
+  power = each(Power.all)
+  var device = Device(Counters.erased(3))
+  for slot in Slot.all { device.attempt(slot, :steady) }
+
+  device.activate(:b, power) catch Stop.power_lost {}
+  expect device.left() == (2, 3)
+  expect device.counters.active() == if power == :cut_before { :a } else { :b }
+}
+
+// A device that has made 32 switches, so that the next one has to make room.
+fn with_switches_spent() -> Device {
+  Device(Counters { ..Counters.erased(3), switches: Reading { set: 0, cleared: 0xffff_ffff } })
+}
+
+test "a cut in the erase that makes room leaves slot a active" {
+  (power, room) = each<(Power, Int)>((:cut_before, 0), (:cut_halfway, 16), (:cut_after, 32))
+  var device = with_switches_spent()
+  device.attempt(:b, :steady)
+  expect device.activate(:b, power) fails Stop.power_lost
+  expect device.counters.active() == :a and device.left() == (3, 3)
+  expect device.counters.reading(switch_block).set.count_ones() == room
+
+  device.activate(:b, :steady)
+  expect device.counters.active() == :b
+}
+
+test "however they're cut, there are 16 switches or more before each erase that makes room" {
+  powers = [each(Power.steady, :cut_halfway, :cut_after), each(Power.all)]
+  var device = Device(Counters.erased(1)), switches = 0, erases = 0
+  for turn in 0..200 {
+    slot = device.counters.active().other()
+    device.activate(slot, powers[turn % 2]) catch Stop.power_lost {}
+    erased = Flash.erase.calls.count(call => {
+      call.args.block == switch_block and call.args.power != :cut_before
+    })
+
+    if erased > erases {
+      expect switches >= 16
+      (switches, erases) = (0, erased)
+    }
+
+    switches += Int(device.counters.active() == slot)
+  }
+
+  expect erases >= 3
+}
+
+test "a slot that its erase leaves short of tries isn't made active" {
+  var device = Device(Counters.erased(3))
+  with Flash = Worn { block: Slot.b.block, set: 0xffff_fffe } {
+    expect device.activate(:b, each(Power.all)) fails Stop.erase_failed
+  }
+
+  expect device.counters.active() == :a
+}
+
+test "a worn switch block switches to the slot named, unless it has no bit left" {
+  set = each<u32>(0, 0b1, 0b11)
+  var device = with_switches_spent()
+  with Flash = Worn { block: switch_block, set } {
+    if set == 0 {
+      expect device.activate(:b, :steady) fails Stop.erase_failed
+    } else {
+      device.activate(:b, :steady)
+    }
+  }
+
+  expect device.counters.active() == if set == 0 { :a } else { :b }
 }
 
 // Otherwise the claims that assume `flash.lost_no_bit` would say nothing about this chip.

@@ -46,6 +46,7 @@ type Command =
   | pick  // print the slot to boot
   | boot  // pick a slot, record its attempt, and print it
   | reset(slot: Slot)  // erase a slot's block after a good boot, and print its tries left
+  | activate(slot: Slot)  // reset a slot, make it the active one, and print its tries left
   | retire(slot: Slot)  // use a slot up before its image is written, and print 0
   | status  // print the active slot, the slot to boot, and each one's tries left
   | replay(script: cli.FileOrDash)  // run a script of those actions, with power cuts
@@ -65,10 +66,17 @@ spec fn Command.action(self) -> Action? {
     :pick => :pick
     :boot => :boot
     :reset(slot) => :reset(slot)
+    :activate(slot) => :activate(slot)
     :retire(slot) => :retire(slot)
     :status => :status
     :init(_) | :replay(_) => none
   }
+}
+
+// Whether the command, or the script that it has parsed, asks for this action.
+spec fn Command.asks_for(self, action: Action) -> Bool {
+  @action() == action
+    or (self is :replay(_) and last script.parse returned steps and script.has(steps, action))
 }
 
 // Returns what to print. Any change has been saved by then.
@@ -92,14 +100,11 @@ fn run(chip: Path, command: Command) -> Text {
     }
   }
 
-  // A block is only erased if the command, or its script, resets that slot.
+  // A slot's block is only erased if the command, or its script, resets or activates that slot.
   claim before Flash.erase(_, block, _) {
     every slot: Slot {
       if block == slot.block {
-        command.action() == :reset(slot)
-          or (command is :replay(_)
-            and last script.parse returned steps
-            and script.resets(steps, slot))
+        command.asks_for(:reset(slot)) or command.asks_for(:activate(slot))
       }
     }
   }
@@ -144,6 +149,7 @@ fn run(chip: Path, command: Command) -> Text {
     :pick => perform(chip, :pick)
     :boot => perform(chip, :boot)
     :reset(slot) => perform(chip, :reset(slot))
+    :activate(slot) => perform(chip, :activate(slot))
     :retire(slot) => perform(chip, :retire(slot))
     :status => perform(chip, :status)
     :replay(file) => {
@@ -159,7 +165,7 @@ spec fn leaves(action: Action, was: Counters, now: Counters) -> Bool {
   every slot: Slot {
     cost = action.cost(was, slot)
     now.tries_left(slot)
-      == if action == :reset(slot) { was.tries } else { was.tries_left(slot) - cost }
+      == if action.resets(slot) { was.tries } else { was.tries_left(slot) - cost }
   }
 }
 

@@ -34,6 +34,17 @@ test "the counts last from command to command" with scenarios {
   })
 }
 
+test "an update that fails to boot falls back to the old slot" with scenarios {
+  with_chip(() => {
+    expect run_command("chip retire b") == printed("0")
+    expect run_command("chip activate b") == printed("2")
+    for slot in ["b", "b", "a"] { expect run_command("chip boot") == printed(slot) }
+    expect run_command("chip status") == printed("active=b next=a a=1 b=0")
+    expect run_command("chip activate a") == printed("2")
+    expect run_command("chip status") == printed("active=a next=a a=2 b=0")
+  })
+}
+
 test "the active slot may be retired, and stays active" with scenarios {
   with_chip(() => {
     expect run_command("chip retire a") == printed("0")

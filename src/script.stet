@@ -8,10 +8,10 @@ import ./slots { Counters, Slot }
 pub data Step { action: Action, power: Power }
 
 pub table Problem | message: LogLine {
-  unknown_action  | "expected attempt SLOT, tries SLOT, pick, boot, reset SLOT, retire SLOT or status"
+  unknown_action  | "expected pick, boot, status, or attempt, tries, reset, activate or retire SLOT"
   unknown_slot    | "expected slot a or b"
   unknown_cut     | "expected cut before, cut halfway, cut after or the end of the line"
-  nothing_to_cut  | "only attempt, boot, reset and retire make a write that can be cut"
+  nothing_to_cut  | "only attempt, boot, reset, activate and retire make a write that can be cut"
 }
 
 pub data InvalidLine { line_number: Int, problem: Problem }
@@ -36,6 +36,7 @@ fn parse_step(words: [Str]) -> Step {
     ["attempt", slot, ..] => (:attempt(parse_slot(slot)), 2)
     ["tries", slot, ..] => (:tries(parse_slot(slot)), 2)
     ["reset", slot, ..] => (:reset(parse_slot(slot)), 2)
+    ["activate", slot, ..] => (:activate(parse_slot(slot)), 2)
     ["retire", slot, ..] => (:retire(parse_slot(slot)), 2)
     ["pick", ..] => (:pick, 1)
     ["boot", ..] => (:boot, 1)
@@ -63,6 +64,7 @@ fn Step.line(self) -> Text {
     :attempt(slot) => "attempt {slot.name}"
     :tries(slot) => "tries {slot.name}"
     :reset(slot) => "reset {slot.name}"
+    :activate(slot) => "activate {slot.name}"
     :retire(slot) => "retire {slot.name}"
     :pick => "pick"
     :boot => "boot"
@@ -77,8 +79,8 @@ fn Step.line(self) -> Text {
   }
 }
 
-pub spec fn resets(steps: [Step], slot: Slot) -> Bool {
-  any step in steps { step.action == :reset(slot) }
+pub spec fn has(steps: [Step], action: Action) -> Bool {
+  any step in steps { step.action == action }
 }
 
 // The number of times that the steps do this action with enough power to begin its write.
@@ -86,23 +88,26 @@ spec fn begun(steps: [Step], action: Action) -> Int {
   steps.count(step => step.action == action and step.power != :cut_before)
 }
 
-// However the power is cut, a slot that isn't reset keeps its count, and pays for each attempt.
+// The number of steps that may erase the slot. An activation may, even if it's cut before.
+spec fn erasures(steps: [Step], slot: Slot) -> Int {
+  begun(steps, :reset(slot)) + steps.count(step => step.action == :activate(slot))
+}
+
+// However the power is cut, a slot that isn't erased keeps its count, and pays for each attempt.
 pub spec fn attempts_are_paid(steps: [Step], before: Counters, after: Counters) -> Bool {
   every slot: Slot {
-    if begun(steps, :reset(slot)) == 0 {
+    if erasures(steps, slot) == 0 {
       after.attempts(slot) >= before.attempts(slot)
         and after.tries_left(slot) <= max(before.tries_left(slot) - begun(steps, :attempt(slot)), 0)
     }
   }
 }
 
-// With no reset, boots that keep losing power still use up the device's tries.
+// With no erase, boots that keep losing power still use up the device's tries.
 pub spec fn boots_are_paid(steps: [Step], before: Counters, after: Counters) -> Bool {
   had = before.tries_left(:a) + before.tries_left(:b)
   left = after.tries_left(:a) + after.tries_left(:b)
-  begun(steps, :reset(:a)) > 0
-    or begun(steps, :reset(:b)) > 0
-    or left <= max(had - begun(steps, :boot), 0)
+  erasures(steps, :a) > 0 or erasures(steps, :b) > 0 or left <= max(had - begun(steps, :boot), 0)
 }
 
 // Runs every step, since the power comes back after a cut. Returns a line for each, with the step,

@@ -23,18 +23,30 @@ test "a mistake is reported with its line" {
   }
 }
 
-// A model with no bits and no chip, which just keeps each slot's tries left as a number.
-type Model { tries: Int, left: Map<Slot, Int> }
+// A model with no bits and no chip, which just keeps each slot's tries left as a number. `room` is
+// the switches that can be made before the next erase.
+type Model { tries: Int, left: Map<Slot, Int>, active: Slot = :a, room: Int = 32 }
 
 fn Model.spend(edit self, slot: Slot, power: Power) {
   if power != :cut_before { @left[slot] -= 1 }
 }
 
+fn Model.switch_to(edit self, slot: Slot, power: Power) {
+  if power == :cut_before { return }
+  if @room == 0 {
+    @room = if power == :cut_halfway { 16 } else { 32 }
+    if power != :steady { return }
+  }
+
+  @room -= 1
+  @active = slot
+}
+
 fn Model.outcome(edit self, step: Step) -> Text {
-  next = Slot.all.first_where(slot => @left[slot] > 0)
+  next = if @left[@active] > 0 { @active } else { Slot.all.first_where(slot => @left[slot] > 0) }
   match step.action {
     :tries(slot) => @tries_text(slot)
-    :status => "active=a next={next?.name else "none"} a={@left[:a]} b={@left[:b]}"
+    :status => "active={@active.name} next={next?.name else "none"} a={@left[:a]} b={@left[:b]}"
     :pick | :boot => {
       slot = next else return "neither slot has tries left"
       if step.action == :pick { return "slot {slot.name}" }
@@ -56,6 +68,12 @@ fn Model.outcome(edit self, step: Step) -> Text {
 
       if step.power == :steady { @tries_text(slot) } else { "power lost" }
     }
+    :activate(slot) => {
+      if slot == @active { return @outcome(Step { ..step, action: :reset(slot) }) }
+      @left[slot] = @tries
+      @switch_to(slot, step.power)
+      if step.power == :steady { @tries_text(slot) } else { "power lost" }
+    }
     :retire(slot) => {
       if @left[slot] == 0 { return "0 tries left" }
       if @left[slot] == @left[:a] + @left[:b] { return "only slot {slot.name} has tries left" }
@@ -73,7 +91,9 @@ fn expect_model(tries: Tries, steps: [Step]) {
   var device = Device(Counters.erased(tries))
   var model = Model { tries, left: Map.of(Slot.all, slot => (slot, Int(tries))) }
   for step in steps {
-    expect replay(edit device, [step])[23..52].trim() == model.outcome(step)
+    line = replay(edit device, [step])
+    expect line[23..52].trim() == model.outcome(step)
+    expect line.ends_with(" active=b\n") == (model.active == :b)
     for slot in Slot.all { expect device.counters.tries_left(slot) == model.left[slot] }
   }
 }
@@ -83,4 +103,11 @@ test "any script matches the model" (tries: Tries, steps: List<Step>) { expect_m
 // With so few tries, slots are often used up.
 test "any script matches the model, with few tries" (steps: List<Step>) {
   for tries in 1..=3 { expect_model(tries, steps) }
+}
+
+// A generated script is seldom long enough to fill the switch block.
+test "any script matches the model, when the switch block is nearly full" (steps: List<Step>) {
+  switches =
+    List.filled_by(31, i => Step { action: :activate(Slot.all[(i + 1) % 2]), power: :steady })
+  expect_model(2, switches + steps)
 }

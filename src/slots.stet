@@ -17,6 +17,11 @@ pub fn Slot.other(self) -> Slot {
 // The block that says which slot is active. Each switch spends one of its bits.
 pub const switch_block: Block = 2
 
+// Switches are counted as attempts are, so a torn one counts, and each one changes the slot.
+pub fn active_slot(switches: Reading) -> Slot {
+  if counter.attempts(switches) % 2 == 0 { :a } else { :b }
+}
+
 pub data Counters {
   tries: Tries,
   blocks: [Reading; 2],       // The slots' blocks.
@@ -39,10 +44,7 @@ pub fn Counters.record(edit self, block: Block, reading: Reading) {
   }
 }
 
-// Switches are counted as attempts are, so a torn one counts, and each one changes the slot.
-pub fn Counters.active(self) -> Slot {
-  if counter.attempts(@reading(switch_block)) % 2 == 0 { :a } else { :b }
-}
+pub fn Counters.active(self) -> Slot { active_slot(@reading(switch_block)) }
 
 pub fn Counters.attempts(self, slot: Slot) -> Count { counter.attempts(@blocks[slot.block]) }
 
