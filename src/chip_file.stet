@@ -15,19 +15,13 @@ pub fn open(path: Path) -> Device { Device(decode(io.read(path))) }
 
 // Runs `work` on the device, and returns its result once the chip is saved. If another command
 // saves first, it starts again from that command's chip, so `work` must only change the device.
-// If `work` fails, nothing is saved. With `only_if_changed`, nor is a chip that it leaves alone.
-pub fn change<T: Owned, E>(
-  path: Path,
-  work: fn(edit Device) -> T fails E,
-  only_if_changed: Bool = false,
-) -> T {
+// If `work` fails, nothing is saved.
+pub fn change<T: Owned, E>(path: Path, work: fn(edit Device) -> T fails E) -> T {
   loop {
     snapshot = file_changes.snapshot(path)
     contents = snapshot.bytes else fail io.error(path, :missing)
-    saved = decode(contents)
-    var device = Device(saved)
+    var device = Device(decode(contents))
     outcome = work(edit device)
-    if only_if_changed and device.counters == saved { return outcome }
     snapshot.replace_if_unchanged(
       path,
       encode(device.counters),

@@ -192,8 +192,7 @@ fn perform(chip: Path, action: Action) -> Text {
   // The answer and the saved counts are the right ones for what the file held.
   claim if succeeds and action.writes() and flash.lost_no_bit() {
     any was: Counters, now: Counters {
-      (chip_file.has_saved(chip, was, now)
-          or (action is :retire(_) and chip_file.has_read(chip, was) and now == was))
+      chip_file.has_saved(chip, was, now)
         and leaves(action, was, now)
         and is_answer(result, action, was, now)
     }
@@ -213,12 +212,9 @@ fn perform(chip: Path, action: Action) -> Text {
   }
 
   answer = if action.writes() {
-    // Retiring a slot that's used up writes nothing, so it leaves the file alone too.
-    chip_file.change(
-      chip,
-      (edit device) => action.perform(edit device, :steady),
-      only_if_changed: action is :retire(_),
-    )
+    // Even a retirement that writes nothing to the chip is saved. The save that used the slot up
+    // may have failed to reach the disk, and the caller is about to overwrite that slot's image.
+    chip_file.change(chip, (edit device) => action.perform(edit device, :steady))
   } else {
     var device = chip_file.open(chip)
     action.perform(edit device, :steady)

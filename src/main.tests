@@ -149,9 +149,12 @@ test "a weak bit in the file is a spent attempt, and only a write changes the fi
     expect run_command("chip pick") == printed("a")
     expect run_command("chip status") == printed("active=a next=a a=2 b=0")
     expect run_command("chip attempt b") == refused(1, "slot b has no tries left")
-    expect run_command("chip retire b") == printed("0")
     expect run_command("chip retire a") == refused(1, "only slot a has tries left")
     expect read_file("chip") == torn
+
+    // This saves the file again, in the usual form, but with the same bits.
+    expect run_command("chip retire b") == printed("0")
+    expect read_file("chip") == torn + "\n"
 
     expect run_command("chip attempt a") == printed("1")
     expect read_file("chip")
@@ -174,10 +177,103 @@ test "the file's switch block says which slot is active, and a save keeps it" wi
   })
 }
 
+// Checks a whole report, by replaying the steps in its first column on a chip with this file.
+fn expect_replay(contents: Str, report: Str) {
+  write_file("chip", contents)
+  steps = report.lines().map(line => line[..23]).join("\n")
+  expect run_command("chip replay -", input: steps) == printed(report)
+}
+
+const failed_update = """
+  boot                   slot a                       a=011 b=111
+  reset a                3 tries left                 a=111 b=111
+  retire b               0 tries left                 a=111 b=000
+  status                 active=a next=a a=3 b=0      a=111 b=000
+  activate b             3 tries left                 a=111 b=111 active=b
+  boot                   slot b                       a=111 b=011 active=b
+  boot cut halfway       power lost                   a=111 b=0?1 active=b
+  boot                   slot b                       a=111 b=000 active=b
+  boot                   slot a                       a=011 b=000 active=b
+  reset a                3 tries left                 a=111 b=000 active=b
+  """
+
+test "an update is retired, activated, and given up on" with scenarios {
+  saved = `{"tries":3,"blocks":[{"set":4294967295,"cleared":0},{"set":4294967295,"cleared":0}]}`
+  with_chip(() => {
+    expect_replay(saved, failed_update)
+    expect run_command("chip status") == printed("active=b next=a a=3 b=0")
+    expect run_command("chip retire a") == refused(1, "only slot a has tries left")
+    expect run_command("chip activate b") == printed("3")
+  })
+}
+
+const cut_activations = """
+  status                 active=a next=a a=2 b=0      a=011 b=00?
+  activate b cut before  power lost                   a=011 b=111
+  pick                   slot a                       a=011 b=111
+  activate b cut halfway power lost                   a=011 b=111 active=b
+  boot                   slot b                       a=011 b=011 active=b
+  boot                   slot b                       a=011 b=001 active=b
+  activate b cut halfway power lost                   a=011 b=1?1 active=b
+  activate a cut after   power lost                   a=111 b=1?1
+  pick                   slot a                       a=111 b=1?1
+  activate b             3 tries left                 a=111 b=111 active=b
+  reset a cut halfway    power lost                   a=111 b=111 active=b
+  pick                   slot b                       a=111 b=111 active=b
+  """
+
+test "a cut falls on an activation's switch, or on its erase if the slot is active" with scenarios {
+  saved = `{"tries":3,"blocks":[{"set":4294967294,"cleared":1},{"set":4294967288,"cleared":3}]}`
+  with_chip(() => { expect_replay(saved, cut_activations) })
+}
+
+const cut_retirements = """
+  retire a cut before    power lost                   a=?111 b=1?11
+  retire a cut halfway   power lost                   a=00?? b=1?11
+  status                 active=a next=b a=0 b=3      a=00?? b=1?11
+  retire a cut after     0 tries left                 a=00?? b=1?11
+  retire b cut halfway   only slot b has tries left   a=00?? b=1?11
+  reset a                4 tries left                 a=1111 b=1?11
+  retire b cut after     power lost                   a=1111 b=0000
+  boot                   slot a                       a=0111 b=0000
+  boot                   slot a                       a=0011 b=0000
+  boot                   slot a                       a=0001 b=0000
+  boot                   slot a                       a=0000 b=0000
+  retire a               0 tries left                 a=0000 b=0000
+  status                 active=a next=none a=0 b=0   a=0000 b=0000
+  activate b             4 tries left                 a=0000 b=1111 active=b
+  boot                   slot b                       a=0000 b=0111 active=b
+  """
+
+test "a retirement can be torn, refused or needless" with scenarios {
+  saved = `{"tries":4,"blocks":[{"set":4294967294,"cleared":0},{"set":4294967293,"cleared":0}]}`
+  with_chip(() => { expect_replay(saved, cut_retirements) })
+}
+
+test "there's no limit on switches" with scenarios {
+  saved = `{"tries":1,"blocks":[{"set":4294967295,"cleared":0},{"set":4294967295,"cleared":0}]}`
+  there_and_back = """
+    activate b             1 try left                   a=1 b=1 active=b
+    activate a             1 try left                   a=1 b=1
+    """
+  ending = """
+    activate b             1 try left                   a=1 b=1 active=b
+    boot                   slot b                       a=1 b=0 active=b
+    boot                   slot a                       a=0 b=0 active=b
+    status                 active=b next=none a=0 b=0   a=0 b=0 active=b
+    """
+  with_chip(() => expect_replay(saved, "{there_and_back}\n".repeat(35) + ending))
+}
+
 test "a script with a mistake changes nothing" with scenarios {
   with_chip(() => {
     expect run_command("chip replay -", input: "boot\n\nreset c\n")
       == refused(2, "line 3: expected slot a or b")
+    expect run_command("chip replay -", input: "activate b\nstatus cut halfway\n") == refused(
+      2,
+      "line 2: only attempt, boot, reset, activate and retire make a write that can be cut",
+    )
+    expect run_command("chip status") == printed("active=a next=a a=2 b=2")
     expect run_command("chip replay script") == refused(2, "\"script\": no such file or folder")
     expect run_command("chip tries a") == printed("2")
   })
@@ -221,6 +317,12 @@ test "a retirement beside another command never takes the last try" with scenari
   with_chip(() => check_concurrent("chip retire a", other))
 }
 
+test "an activation beside another command acts as if one ran after the other" with scenarios {
+  set_time_limit(120s)
+  other = each("chip activate a", "chip activate b", "chip retire b", "chip boot", "chip status")
+  with_chip(() => check_concurrent("chip activate b", other))
+}
+
 test "of two inits at once, only one makes the chip" with scenarios {
   with_chip(() => check_concurrent("new init --tries 1", "new init --tries 5"))
 }
@@ -231,5 +333,13 @@ test "whatever fails, the chip file is the old one or the new one" with scenario
     write_file("script", "boot cut halfway\nboot\n")
     expect run_command("chip attempt a") == printed("1")
     check_all_or_nothing(command, reads: ["chip tries a", "chip tries b"])
+  })
+}
+
+test "whatever fails, an activation or a retirement is saved whole or not at all" with scenarios {
+  command = each("chip activate b", "chip retire b")
+  with_chip(() => {
+    expect run_command("chip attempt b") == printed("1")
+    check_all_or_nothing(command, reads: ["chip status"])
   })
 }

@@ -111,3 +111,23 @@ test "any script matches the model, when the switch block is nearly full" (steps
     List.filled_by(31, i => Step { action: :activate(Slot.all[(i + 1) % 2]), power: :steady })
   expect_model(2, switches + steps)
 }
+
+// This covers torn erases, which the claims that assume `flash.lost_no_bit` leave out.
+test "on any chip, no step harms an update" (saved: Counters, is_full: Bool, steps: List<Step>) {
+  switches = if is_full { flash.Reading { set: 0, cleared: 0xffff_ffff } } else { saved.switches }
+  var device = Device(Counters { ..saved, switches })
+  for step in steps {
+    before = device.counters
+    _ = replay(edit device, [step])
+    after = device.counters
+    if after.active() != before.active() {
+      expect step.action == :activate(after.active())
+      expect after.tries_left(after.active()) == after.tries
+    }
+
+    if step.action is :activate(slot) | :retire(slot) {
+      expect after.bits(slot.other()) == before.bits(slot.other())
+      expect before.pick() is none or after.pick() is not none
+    }
+  }
+}

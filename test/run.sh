@@ -49,3 +49,21 @@ awk 'BEGIN { for (i = 0; i < 50000; i++) print "reset a\nboot cut halfway\nboot\
 "$PROGRAM" chip replay script > report
 expect "$(grep -c '' report)" 200000
 expect "$(tail -n 1 report)" 'pick                   slot a                       a=001 b=111'
+
+# Of two retirements that race, one is refused, so the device keeps a slot.
+for round in 1 2 3 4 5; do
+  "$PROGRAM" "pair$round" init
+  "$PROGRAM" "pair$round" retire a >> retired 2>> kept &
+  "$PROGRAM" "pair$round" retire b >> retired 2>> kept &
+  wait
+  "$PROGRAM" "pair$round" pick > picked
+done
+expect "$(grep -cx 0 retired)" 5
+expect "$(grep -c 'only slot [ab] has tries left' kept)" 5
+
+# A long run of updates, with every other switch torn.
+"$PROGRAM" updated init --tries 32
+awk 'BEGIN { for (i = 0; i < 20000; i++) print "retire b\nactivate b\nretire a\nactivate a cut halfway\nstatus" }' > script
+"$PROGRAM" updated replay script > report
+expect "$(grep -c 'active=a next=a a=32 b=32' report)" 20000
+expect "$(grep -c ' active=b$' report)" 40000
