@@ -1,6 +1,8 @@
 // What a command can ask of the device, and the answers that it prints.
 import ./counter { Count }
-import ./device { Device, Stop, is_all_fresh, is_fresh, may_switch_to, only_falls_by_erase }
+import ./device {
+  Device, Stop, active_after, is_all_fresh, is_fresh, may_switch_to, only_falls_by_erase,
+}
 import ./flash { Flash, Power }
 import ./slots { Counters, Slot, switch_block }
 
@@ -127,9 +129,14 @@ pub fn Action.perform(self, edit device: Device, power: Power) -> Answer {
   claim (fails Stop.nothing_to_boot) == (self is :pick | :boot and Device.pick failed _)
 
   // A try is spent once its write has begun, even if that's torn, and a write that's cut never
-  // succeeds.
+  // succeeds. If the switch block has lost a bit, a boot's try may be the other slot's.
   claim if @spends(old device.counters) is some(slot) and power != :cut_before {
     device.counters.attempts(slot) > (old device.counters).attempts(slot)
+      or (self == :boot and device.counters.active() != (old device.counters).active())
+  }
+
+  claim if self == :boot and power != :cut_before and (old device.counters).total_left() > 0 {
+    device.counters.total_left() < (old device.counters).total_left()
   }
 
   claim if self == :boot and power != :cut_before {
@@ -155,6 +162,16 @@ pub fn Action.perform(self, edit device: Device, power: Power) -> Answer {
       and @erase_power((old device.counters).active(), power) is :steady | :cut_after
       and flash.lost_no_bit() {
     device.counters.tries_left(slot) == device.counters.tries
+  }
+
+  // Only an activation changes the active slot.
+  claim if flash.lost_no_bit() {
+    device.counters.active()
+      == if self is :activate(slot) {
+        active_after(old device.counters, slot, power)
+      } else {
+        (old device.counters).active()
+      }
   }
 
   // A retirement never takes away the device's last try.
@@ -186,12 +203,21 @@ pub fn Action.perform(self, edit device: Device, power: Power) -> Answer {
     device.counters.only_differs_in(slot, old device.counters)
   }
 
+  claim if self is :activate(slot) {
+    device.counters.blocks[slot.other().block] == (old device.counters).blocks[slot.other().block]
+  }
+
   claim every Device.pick(found) returned slot {
     device.counters.only_differs_in(slot, found.counters)
   }
 
   // An action that doesn't say that it writes, or that finds no slot to boot, only reads the chip.
   claim if not @writes() or fails Stop.nothing_to_boot { Flash.program never called }
+
+  // No write asks the chip to turn a zero, or a weak bit, back into a one.
+  claim before Flash.program(_, written, word, _) {
+    last Flash.read(block: written) returned reading and (word & ~reading.set) == 0
+  }
 
   // Each write is cut just where it was asked to be.
   claim before Flash.program(_, _, _, given) { given == power }

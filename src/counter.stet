@@ -37,10 +37,16 @@ pub fn next_word(block: Reading) -> u32 {
 // Returns the word that spends every try that's left, by clearing the lowest bits that are set.
 pub fn final_word(block: Reading, tries: Tries) -> u32 {
   claim (result & ~block.set) == 0
-  claim result.count_ones() == block.set.count_ones() - tries_left(block, tries)
+  claim result.count_ones() == min(block.set.count_ones(), block_bits - tries)
 
   var word = block.set
-  for _ in 0..tries_left(block, tries) { word = next_word(Reading { set: word, cleared: 0 }) }
+  for spent in 0..tries_left(block, tries) {
+    invariant word.count_ones() == block.set.count_ones() - spent
+    invariant (word & ~block.set) == 0
+
+    word = next_word(Reading { set: word, cleared: 0 })
+  }
+
   word
 }
 

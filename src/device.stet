@@ -39,6 +39,10 @@ pub spec fn only_falls_by_erase(before: Counters, after: Counters) -> Bool {
   }
 }
 
+pub spec fn no_count_falls(before: Counters, after: Counters) -> Bool {
+  every slot: Slot { after.attempts(slot) >= before.attempts(slot) }
+}
+
 // Whether this call has read the block, and the counters have what its latest read showed.
 pub spec fn is_fresh(counters: Counters, block: Block) -> Bool {
   last Flash.read(block: block) returned reading and counters.reading(block) == reading
@@ -62,6 +66,13 @@ pub spec fn may_switch_to(slot: Slot) -> Bool {
     and counter.attempts(reading) == 0
 }
 
+// The slot that an activation should leave active, on a chip that loses no bit. A torn switch
+// counts. If there's no room for one, a cut falls on the erase, and there's no switch.
+pub spec fn active_after(before: Counters, slot: Slot, power: Power) -> Slot {
+  has_room = before.reading(switch_block).set != 0
+  if power == :steady or (power != :cut_before and has_room) { slot } else { before.active() }
+}
+
 pub fn Device.new(saved: Counters) -> Device {
   claim before Flash.holding(blocks) {
     blocks[switch_block] == saved.reading(switch_block)
@@ -79,6 +90,10 @@ pub fn Device.new(saved: Counters) -> Device {
 }
 
 pub fn Device.read_all(edit self) {
+  claim is_all_fresh(@counters)
+  claim no_count_falls(old @counters, @counters)
+  claim if flash.lost_no_bit() { is_unchanged(old @counters, @counters) }
+
   @read(Slot.a.block)
   @read(Slot.b.block)
   @read(switch_block)
@@ -87,6 +102,7 @@ pub fn Device.read_all(edit self) {
 pub fn Device.tries_left(edit self, slot: Slot) -> Count {
   claim is_fresh(@counters, slot.block) and result == @counters.tries_left(slot)
   claim @counters.only_differs_in(slot, old @counters)
+  claim no_count_falls(old @counters, @counters)
 
   @read(slot.block)
   @counters.tries_left(slot)
@@ -95,6 +111,7 @@ pub fn Device.tries_left(edit self, slot: Slot) -> Count {
 // Returns the slot to boot, by what the chip shows now.
 pub fn Device.pick(edit self) -> Slot {
   claim is_all_fresh(@counters)
+  claim no_count_falls(old @counters, @counters)
   claim if @counters.pick() is some(slot) {
     succeeds and result == slot
   } else {
@@ -131,6 +148,7 @@ pub fn Device.attempt(edit self, slot: Slot, power: Power) {
   }
 
   claim @counters.only_differs_in(slot, old @counters)
+  claim no_count_falls(old @counters, @counters)
 
   // A write that was cut never lets the slot boot, and nothing else refuses a slot that has a try.
   claim if succeeds { power == :steady }
@@ -156,7 +174,21 @@ pub fn Device.boot(edit self, power: Power) -> Slot {
     @counters.attempts(result) > (old @counters).attempts(result)
   }
 
+  claim if succeeds { (old @counters).attempts(result) < @counters.tries }
+  claim is_all_fresh(@counters)
+  claim no_count_falls(old @counters, @counters)
+  claim if flash.lost_no_bit() { @counters.active() == (old @counters).active() }
   claim Flash.erase never called
+
+  // Once its write has begun, it costs the device a try, and the active slot pays if it can.
+  claim if power != :cut_before and (old @counters).pick() is some(slot) {
+    @counters.attempts(slot) > (old @counters).attempts(slot)
+      or @counters.active() != (old @counters).active()
+  }
+
+  claim if power != :cut_before and (old @counters).total_left() > 0 {
+    @counters.total_left() < (old @counters).total_left()
+  }
 
   slot = @pick()
   @spend(slot.block, power)
@@ -191,6 +223,11 @@ pub fn Device.activate(edit self, slot: Slot, power: Power) {
   }
 
   claim @counters.blocks[slot.other().block] == (old @counters).blocks[slot.other().block]
+  claim @counters.attempts(slot.other()) == (old @counters).attempts(slot.other())
+  claim is_fresh(@counters, slot.block) and is_fresh(@counters, switch_block)
+  claim if flash.lost_no_bit() {
+    @counters.active() == active_after(old @counters, slot, power)
+  }
 
   @read(switch_block)
   if @counters.active() == slot { return @reset(slot, power) }
@@ -211,7 +248,10 @@ pub fn Device.activate(edit self, slot: Slot, power: Power) {
 
 // Uses a slot up in one write, so that a half-written image can't boot.
 pub fn Device.retire(edit self, slot: Slot, power: Power) {
-  claim if succeeds { @counters.tries_left(slot) == 0 }
+  claim if succeeds { @counters.attempts(slot) >= @counters.tries }
+  claim every each_slot: Slot { is_fresh(@counters, each_slot.block) }
+  claim no_count_falls(old @counters, @counters)
+  claim @counters.reading(switch_block) == (old @counters).reading(switch_block)
 
   // It makes at most one write, which spends just the tries that the slot has left. It only does so
   // while the other slot has a try.
@@ -234,7 +274,9 @@ pub fn Device.retire(edit self, slot: Slot, power: Power) {
         and Flash.program never called)
   }
 
-  claim if fails Stop.power_lost and power != :cut_before { @counters.tries_left(slot) == 0 }
+  claim if fails Stop.power_lost and power != :cut_before {
+    @counters.attempts(slot) >= @counters.tries
+  }
 
   @read(slot.other().block)
   @read(slot.block)
@@ -249,6 +291,14 @@ fn Device.spend(edit self, block: Block, power: Power) {
 }
 
 fn Device.program(edit self, block: Block, word: u32, power: Power) {
+  claim if word.count_ones() <= (old @counters).reading(block).set.count_ones() {
+    no_count_falls(old @counters, @counters)
+  }
+
+  claim if succeeds or power != :cut_before {
+    counter.attempts(@counters.reading(block)) >= flash.block_bits - word.count_ones()
+  }
+
   @chip.program(block, word, power) catch failure {
     match failure {
       NeedsErase(_) => panic("the chip refused a word that only clears bits")
@@ -278,7 +328,7 @@ fn Device.erase(edit self, block: Block, power: Power) {
 
 // Reads a block that hasn't been erased since it was last read.
 fn Device.read(edit self, block: Block) {
-  claim every slot: Slot { @counters.attempts(slot) >= (old @counters).attempts(slot) }
+  claim no_count_falls(old @counters, @counters)
 
   spec earlier = @counters.reading(block)
   @read_expecting(block, spent: ~@counters.reading(block).set)

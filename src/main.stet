@@ -5,10 +5,10 @@ import io
 import ./actions { Action }
 import ./chip_file
 import ./counter { Tries }
-import ./device { Device, Stop, only_falls_by_erase }
+import ./device { Device, Stop, may_switch_to, only_falls_by_erase }
 import ./flash { Flash }
 import ./script
-import ./slots { Counters, Slot }
+import ./slots { Counters, Slot, switch_block }
 
 // No write asks the chip to turn a zero, or a weak bit, back into a one.
 claim before Flash.program(_, written, word, _) {
@@ -79,6 +79,10 @@ spec fn Command.asks_for(self, action: Action) -> Bool {
     or (self is :replay(_) and last script.parse returned steps and script.has(steps, action))
 }
 
+spec fn Command.may_switch(self) -> Bool {
+  any slot: Slot { @asks_for(:activate(slot)) and may_switch_to(slot) }
+}
+
 // Returns what to print. Any change has been saved by then.
 fn run(chip: Path, command: Command) -> Text {
   claim if succeeds and command.action() is some(action) {
@@ -107,6 +111,16 @@ fn run(chip: Path, command: Command) -> Text {
         command.asks_for(:reset(slot)) or command.asks_for(:activate(slot))
       }
     }
+  }
+
+  // The switch block is only written or erased if the command, or its script, activates the slot
+  // that isn't active, and only once that slot has all its tries.
+  claim before Flash.program(_, block, _, _) {
+    if block == switch_block { command.may_switch() }
+  }
+
+  claim before Flash.erase(_, block, _) {
+    if block == switch_block { command.may_switch() }
   }
 
   // A replay runs the parsed steps once on the chip that it read. It saves the chip that they
@@ -160,9 +174,11 @@ fn run(chip: Path, command: Command) -> Text {
   }
 }
 
-// Whether the action leaves each slot just the tries that it should, when the power is steady.
+// Whether the action leaves the right slot active, and each slot just the tries that it should,
+// when the power is steady.
 spec fn leaves(action: Action, was: Counters, now: Counters) -> Bool {
-  every slot: Slot {
+  active = if action is :activate(named) { named } else { was.active() }
+  now.active() == active and every slot: Slot {
     cost = action.cost(was, slot)
     now.tries_left(slot)
       == if action.resets(slot) { was.tries } else { was.tries_left(slot) - cost }
@@ -173,7 +189,10 @@ spec fn is_answer(output: Str, action: Action, was: Counters, now: Counters) -> 
   match action.answer(was, now) {
     some(:tries_left(count)) => output == "{count}\n"
     some(:chosen(slot)) => output == "{slot.name}\n"
-    some(:status(status)) => output == "{status.line()}\n"
+    some(:status(status)) => {
+      next = status.next?.name else "none"
+      output == "active={status.active.name} next={next} a={status.a} b={status.b}\n"
+    }
     none => false
   }
 }

@@ -105,9 +105,9 @@ pub spec fn attempts_are_paid(steps: [Step], before: Counters, after: Counters) 
 
 // With no erase, boots that keep losing power still use up the device's tries.
 pub spec fn boots_are_paid(steps: [Step], before: Counters, after: Counters) -> Bool {
-  had = before.tries_left(:a) + before.tries_left(:b)
-  left = after.tries_left(:a) + after.tries_left(:b)
-  erasures(steps, :a) > 0 or erasures(steps, :b) > 0 or left <= max(had - begun(steps, :boot), 0)
+  erasures(steps, :a) > 0
+    or erasures(steps, :b) > 0
+    or after.total_left() <= max(before.total_left() - begun(steps, :boot), 0)
 }
 
 // Runs every step, since the power comes back after a cut. Returns a line for each, with the step,

@@ -54,6 +54,8 @@ pub fn Counters.tries_left(self, slot: Slot) -> Count {
   counter.tries_left(@blocks[slot.block], @tries)
 }
 
+pub spec fn Counters.total_left(self) -> Int { @tries_left(:a) + @tries_left(:b) }
+
 // Whether the other slot's bits, and the switch block's, are just as they were.
 pub spec fn Counters.only_differs_in(self, slot: Slot, earlier: Counters) -> Bool {
   @blocks[slot.other().block] == earlier.blocks[slot.other().block]
