@@ -103,6 +103,7 @@ pub fn Device.tries_left(edit self, slot: Slot) -> Count {
   claim is_fresh(@counters, slot.block) and result == @counters.tries_left(slot)
   claim @counters.only_differs_in(slot, old @counters)
   claim no_count_falls(old @counters, @counters)
+  claim if flash.lost_no_bit() { is_unchanged(old @counters, @counters) }
 
   @read(slot.block)
   @counters.tries_left(slot)
@@ -149,6 +150,7 @@ pub fn Device.attempt(edit self, slot: Slot, power: Power) {
 
   claim @counters.only_differs_in(slot, old @counters)
   claim no_count_falls(old @counters, @counters)
+  claim is_fresh(@counters, slot.block)
 
   // A write that was cut never lets the slot boot, and nothing else refuses a slot that has a try.
   claim if succeeds { power == :steady }
@@ -174,6 +176,7 @@ pub fn Device.boot(edit self, power: Power) -> Slot {
     @counters.attempts(result) > (old @counters).attempts(result)
   }
 
+  claim if fails and power == :steady and flash.lost_no_bit() { (old @counters).pick() is none }
   claim if succeeds { (old @counters).attempts(result) < @counters.tries }
   claim is_all_fresh(@counters)
   claim no_count_falls(old @counters, @counters)
@@ -190,6 +193,13 @@ pub fn Device.boot(edit self, power: Power) -> Slot {
     @counters.total_left() < (old @counters).total_left()
   }
 
+  claim if flash.lost_no_bit() {
+    every slot: Slot {
+      cost = Int(power != :cut_before and (old @counters).pick() == slot)
+      @counters.attempts(slot) == (old @counters).attempts(slot) + cost
+    }
+  }
+
   slot = @pick()
   @spend(slot.block, power)
   slot
@@ -200,6 +210,7 @@ pub fn Device.reset(edit self, slot: Slot, power: Power) {
   claim before Flash.erase(_, block, _) { block == slot.block }
   claim if power == :steady { succeeds } else { fails Stop.power_lost }
   claim @counters.only_differs_in(slot, old @counters)
+  claim is_fresh(@counters, slot.block)
   claim Flash.program never called
 
   // An erase that finishes gives every try back, and one that never began gives none.
@@ -209,6 +220,7 @@ pub fn Device.reset(edit self, slot: Slot, power: Power) {
   }
 
   claim if power == :cut_before { @counters.attempts(slot) >= (old @counters).attempts(slot) }
+  claim if power == :cut_before and flash.lost_no_bit() { is_unchanged(old @counters, @counters) }
 
   @erase(slot.block, power)
 }
@@ -227,6 +239,13 @@ pub fn Device.activate(edit self, slot: Slot, power: Power) {
   claim is_fresh(@counters, slot.block) and is_fresh(@counters, switch_block)
   claim if flash.lost_no_bit() {
     @counters.active() == active_after(old @counters, slot, power)
+  }
+
+  // The slot gets all its tries back, unless it was active and its erase never began. So the device
+  // can't lose its last try.
+  claim if flash.lost_no_bit() {
+    is_untouched = power == :cut_before and (old @counters).active() == slot
+    @counters.attempts(slot) == if is_untouched { (old @counters).attempts(slot) } else { 0 }
   }
 
   @read(switch_block)
@@ -278,6 +297,20 @@ pub fn Device.retire(edit self, slot: Slot, power: Power) {
     @counters.attempts(slot) >= @counters.tries
   }
 
+  claim if succeeds { power == :steady or Flash.program never called }
+  claim if Flash.program called { @counters.attempts(slot.other()) < @counters.tries }
+
+  // It costs the slot just the tries that it had, and only if the other has some. It costs the
+  // other nothing.
+  claim if flash.lost_no_bit() {
+    had = (old @counters).tries_left(slot)
+    is_refused = had > 0 and (old @counters).tries_left(slot.other()) == 0
+    cost = if is_refused or power == :cut_before { 0 } else { had }
+    (fails Stop.only_slot_left(slot)) == is_refused
+      and @counters.attempts(slot) == (old @counters).attempts(slot) + cost
+      and @counters.attempts(slot.other()) == (old @counters).attempts(slot.other())
+  }
+
   @read(slot.other().block)
   @read(slot.block)
   if @counters.tries_left(slot) == 0 { return }
@@ -291,6 +324,7 @@ fn Device.spend(edit self, block: Block, power: Power) {
 }
 
 fn Device.program(edit self, block: Block, word: u32, power: Power) {
+  claim @counters.only_differs_at(block, old @counters)
   claim if word.count_ones() <= (old @counters).reading(block).set.count_ones() {
     no_count_falls(old @counters, @counters)
   }
@@ -318,6 +352,8 @@ fn Device.program(edit self, block: Block, word: u32, power: Power) {
 }
 
 fn Device.erase(edit self, block: Block, power: Power) {
+  claim @counters.only_differs_at(block, old @counters)
+
   @chip.erase(block, power) catch PowerLost {} {
     if power == :cut_before { @read(block) } else { @read_expecting(block, spent: 0) }
     fail Stop.power_lost
@@ -328,6 +364,7 @@ fn Device.erase(edit self, block: Block, power: Power) {
 
 // Reads a block that hasn't been erased since it was last read.
 fn Device.read(edit self, block: Block) {
+  claim @counters.only_differs_at(block, old @counters)
   claim no_count_falls(old @counters, @counters)
 
   spec earlier = @counters.reading(block)
@@ -344,5 +381,7 @@ fn Device.read_back(edit self, block: Block, word: u32) {
 }
 
 fn Device.read_expecting(edit self, block: Block, spent: u32) {
+  claim @counters.only_differs_at(block, old @counters) and is_fresh(@counters, block)
+
   @counters.record(block, @chip.read(block, spent))
 }

@@ -56,10 +56,15 @@ pub fn Counters.tries_left(self, slot: Slot) -> Count {
 
 pub spec fn Counters.total_left(self) -> Int { @tries_left(:a) + @tries_left(:b) }
 
-// Whether the other slot's bits, and the switch block's, are just as they were.
+// Whether the other blocks' bits are just as they were.
+pub spec fn Counters.only_differs_at(self, block: Block, earlier: Counters) -> Bool {
+  (block == 0 or @blocks[0] == earlier.blocks[0])
+    and (block == 1 or @blocks[1] == earlier.blocks[1])
+    and (block == switch_block or @switches == earlier.switches)
+}
+
 pub spec fn Counters.only_differs_in(self, slot: Slot, earlier: Counters) -> Bool {
-  @blocks[slot.other().block] == earlier.blocks[slot.other().block]
-    and @reading(switch_block) == earlier.reading(switch_block)
+  @only_differs_at(slot.block, earlier)
 }
 
 // Draws a slot's bits from the lowest, with ? for a weak one. It shows one bit for each try, and
