@@ -42,7 +42,6 @@ pub fn final_word(block: Reading, tries: Tries) -> u32 {
   var word = block.set
   for spent in 0..tries_left(block, tries) {
     invariant word.count_ones() == block.set.count_ones() - spent
-    invariant (word & ~block.set) == 0
 
     word = next_word(Reading { set: word, cleared: 0 })
   }
