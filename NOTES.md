@@ -24,6 +24,7 @@
 - A replay goes on after a power cut or a refusal, and exits with 0. A script with a mistake on any line runs no step.
 - If the disk fails late in a save, the command exits with 2 and prints no answer, but its change may have been made.
 - A save replaces the chip's file, so a hard link to it keeps the old counts. A symbolic link is followed.
+- `activate` is refused if a worn switch block has no bit to clear even after its erase.
 - A cut applies only to its own line, and does nothing if that line is refused before it writes.
 - Retiring a slot that's already used up writes nothing to the chip, but still saves the same chip to its file, in case an earlier save didn't reach the disk.
 - A chip's file only has `switches` once a switch has spent a bit. A build from before `activate` refuses such a file.

@@ -1,5 +1,5 @@
 # bootcount
-Counts the boot attempts of two firmware slots, `a` and `b`, in a simulated NOR flash chip. Each slot has an erase block of 32 bits. An attempt clears one bit, and only a reset erases. If the power fails while a bit is being cleared, that bit is left weak, and still counts as a spent attempt.
+Counts the boot attempts of two firmware slots, `a` and `b`, in a simulated NOR flash chip. Each slot has an erase block of 32 bits. An attempt clears one bit, and only a reset or an activation erases. If the power fails while a bit is being cleared, that bit is left weak, and still counts as a spent attempt. One slot is active, and boots first.
 
 The chip is simulated in C (src/flash.c), and kept in a file between commands.
 
@@ -21,17 +21,37 @@ $ bootcount chip.json reset a
 | `init [--tries N]` | Makes a new chip, with 1 to 32 tries for each slot (3 by default) | nothing |
 | `attempt SLOT` | Records an attempt | the tries left |
 | `tries SLOT` | Reads a slot's counter | the tries left |
-| `pick` | Chooses `a` while it has tries, and then `b` | the slot |
+| `pick` | Chooses the active slot while it has tries, and then the other | the slot |
 | `boot` | Picks a slot and records its attempt, in one step | the slot |
 | `reset SLOT` | Erases the slot's block, after a good boot | the tries left |
+| `activate SLOT` | Erases the slot's block, and then makes it the active slot | the tries left |
+| `retire SLOT` | Uses the slot up, unless it's the only one with tries left | `0` |
+| `status` | Reads the active slot, the one to boot (or `none`) and the tries left | `active=b next=a a=3 b=0` |
 | `replay SCRIPT` | Runs a script (`-` for standard input), and saves the chip that it leaves | a line for each step |
 
-It exits with 1 if there's no try left to spend or to pick, with 2 for a bad command line, script or file or a failing disk, with 3 if the work was done but the output was lost, and with 101 for a panic.
+It exits with 1 if there's no try left to spend or to pick, or if `retire` or `activate` is refused, with 2 for a bad command line, script or file or a failing disk, with 3 if the work was done but the output was lost, and with 101 for a panic.
 
-## Scripted power cuts
-Each line of a script is an `attempt`, `tries`, `pick`, `boot` or `reset`, and `#` starts a comment. A line that writes may end with `cut before`, `cut halfway` or `cut after`, which says when the power fails during that write. The report shows each slot's bits from the lowest, with `?` for a weak one.
+## Updating the firmware
+Retire the spare slot, so that a half-written image can't boot. Write the image, and then activate the slot. If it uses up its tries, the old slot boots, though the new one stays active.
 
 ```console
+$ bootcount chip.json retire b
+0
+$ bootcount chip.json activate b
+3
+$ bootcount chip.json status
+active=b next=b a=3 b=3
+```
+
+The choice is stored in a third erase block of 32 bits, the switch block. Each switch clears one bit. Slot `a` is active if an even number of its bits are cleared or weak, and `b` if an odd number are. So a torn switch counts, and a new chip starts with `a`, as does one that was saved before there was such a block.
+
+Once all 32 bits are spent, `a` is active, and the next switch to `b` erases the block first. If that erase is cut, **`a` stays active**, and `b` has all its tries, so just activate it again. `cut before` leaves the block full, `cut halfway` leaves room for 16 switches, and `cut after` for 32. A chip that tore its erase differently could leave either slot active.
+
+## Scripted power cuts
+Each line of a script is an `attempt`, `tries`, `pick`, `boot`, `reset`, `activate`, `retire` or `status`, and `#` starts a comment. A line that writes may end with `cut before`, `cut halfway` or `cut after`, which says when the power fails during that write. If an `activate` has to switch, the slot's erase finishes, and the cut falls on the switch, or on the erase that makes room for it. The report shows each slot's bits from the lowest, with `?` for a weak one. A line ends in `active=b` if `b` is active after its step.
+
+```console
+$ bootcount new.json init
 $ cat cuts.txt
 boot cut before
 boot cut halfway  # torn, and spent all the same
@@ -40,7 +60,8 @@ boot cut after
 boot
 reset a cut halfway
 tries a
-$ bootcount chip.json replay cuts.txt
+activate b cut halfway
+$ bootcount new.json replay cuts.txt
 boot cut before        power lost                   a=111 b=111
 boot cut halfway       power lost                   a=?11 b=111
 boot                   slot a                       a=001 b=111
@@ -48,7 +69,18 @@ boot cut after         power lost                   a=000 b=111
 boot                   slot b                       a=000 b=011
 reset a cut halfway    power lost                   a=1?? b=011
 tries a                1 try left                   a=1?? b=011
+activate b cut halfway power lost                   a=1?? b=111 active=b
 ```
+
+## Limits
+- Nothing boots when both slots are used up.
+- A slot gets three tries, unless `init` is given another number.
+- A torn erase costs no try. It sets some of the spent bits, and leaves the others weak. A real chip that clears a whole block before erasing it could lose tries there.
+- A reset prints the tries that the chip shows, even if a worn chip's erase gave none back. On such a chip, `activate` refuses to switch to the slot.
+- A bit that's lost between a read and its write stops the program.
+- A bit of the switch block that goes weak by itself counts as a switch. The simulator loses none.
+- A boot never waits for a replay. A replay starts again whenever another command changes the chip, so it can't finish while they keep doing that.
+- A lone CR ends no line of a script, so a `#` hides all that follows, up to the next LF.
 
 ## How sure it is
 Nothing is proved about the C simulator, so the proofs start from what its reads show.
@@ -62,23 +94,28 @@ Nothing is proved about the C simulator, so the proofs start from what its reads
 **Proved,** for any chip that passes those checks:
 - A slot's count is its cleared bits plus its weak bits.
 - An attempt or a boot is spent once its write has begun, even if that's torn. One whose write is cut never succeeds.
-- A slot's count never goes down, during a run or in what's saved, unless an erase of its block has begun. A block is only erased if the command, or its script, resets that slot.
-- No write has a one where the block, read just before, had a zero or a weak bit.
-- Both slots are read before each choice. One that reads as used up is never chosen, and the choice only comes up empty when both do.
+- A slot's count never goes down, during a run or in what's saved, unless an erase of its block has begun. A slot's block is only erased if the command, or its script, resets or activates that slot.
+- No write to any block has a one where the block, read just before, had a zero or a weak bit.
+- All three blocks are read before each choice. The active slot is chosen if it has a try. One that reads as used up is never chosen, and the choice only comes up empty when both do.
 - `boot` and `attempt` only print an answer once the file has been saved with fewer tries for that slot. No command saves twice, and what's saved reads back as the same chip.
 - An attempt or a boot asks the chip to clear at most one set bit. Work on one slot never writes to the other's block.
-- A replay performs each step that was parsed once, in order and with its own cut, and saves the chip that they leave. A slot that wasn't erased has then paid for each attempt that wasn't cut before its write. If neither was erased, the two have paid for each such boot, until no tries were left.
-- The chip that `init` saves has the tries that were asked for, and none is spent.
+- The switch block is only written or erased by an `activate`, when it shows that the slot named isn't active, and that slot has been read with all its tries. A switch clears one bit, and the block is only erased once all 32 are spent.
+- `retire` makes at most one write and no erase, and only writes while the other slot reads as having a try. Once that write has begun, or `retire` has succeeded, the slot is used up.
+- A replay performs each step that was parsed once, in order and with its own cut, and saves the chip that they leave. A slot that wasn't reset or activated has then paid for each attempt that wasn't cut before its write. If neither was, the two have paid for each such boot, until no tries were left.
+- The chip that `init` saves has the tries that were asked for, none is spent, and `a` is active.
 - A command only exits with 0 once its answer is printed. It exits with 1 just when its action is refused, and with 3 just when that printing fails.
 
 **Proved if the chip also loses no bit by itself, and an erase sets every bit,** so that only the bits it was asked to clear read as spent. That isn't checked as it runs, since a bit that goes weak by itself has to count as an attempt.
-- An attempt or a boot costs exactly one try, or none if it's refused or cut before its write. Nothing else costs a try.
-- A reset whose erase finishes gives all the slot's tries back.
-- Any answer that `attempt`, `tries`, `pick`, `boot` or `reset` prints is right for what the file held. They only exit with 1 when there's no try to spend or to pick.
+- An attempt or a boot costs exactly one try, or none if it's refused or cut before its write. A `retire` costs just its slot's tries. Nothing else costs a try.
+- A reset or an activation whose erase of the slot finishes gives all its tries back.
+- Only `activate` changes the active slot. It makes the slot named active, unless it's cut before the switch or in the erase that makes room.
+- `activate` and `retire` never change the other slot's count, or take away the device's last try.
+- Any answer that `attempt`, `tries`, `pick`, `boot`, `reset`, `activate`, `retire` or `status` prints is right for what the file held, and so are the counts and the active slot that it saves. They only exit with 1 when there's no try to spend or to pick, or `retire` would take the last.
 
 **Only tested:**
-- The C simulator: that it loses no bit, that a torn bit reads as weak, that a write leaves the other block alone, and what a torn erase leaves.
+- The C simulator: that it loses no bit, that a torn bit reads as weak, that a write leaves the other blocks alone, and what a torn erase leaves. So it's only tested that a torn erase costs no try, and that one of the switch block leaves `a` active and room for 16 switches.
+- That the bits which a write clears are the lowest.
 - What a command line or a script's text means, what a replay's report says, the error messages, and when a command exits with 2.
-- That the file keeps the counts when commands race, are killed or lose power. The proofs stop at the call that replaces the file if it hasn't changed.
+- That the file keeps the counts and the active slot when commands race, are killed or lose power. The proofs stop at the call that replaces the file if it hasn't changed.
 
 A file that's edited into another valid chip is believed.
