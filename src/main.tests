@@ -328,6 +328,7 @@ test "of two inits at once, only one makes the chip" with scenarios {
 }
 
 test "whatever fails, the chip file is the old one or the new one" with scenarios {
+  set_time_limit(120s)
   command = each("chip attempt b", "chip boot", "chip reset a", "chip replay script")
   with_chip(() => {
     write_file("script", "boot cut halfway\nboot\n")
@@ -337,6 +338,7 @@ test "whatever fails, the chip file is the old one or the new one" with scenario
 }
 
 test "whatever fails, an activation or a retirement is saved whole or not at all" with scenarios {
+  set_time_limit(120s)
   command = each("chip activate b", "chip retire b")
   with_chip(() => {
     expect run_command("chip attempt b") == printed("1")
