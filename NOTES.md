@@ -1,8 +1,8 @@
 # Notes
 
 ## Open questions about the spec
-- **What if `activate`'s erase leaves the slot short of tries?** A reset would print what the chip shows, but a slot may only become active with all its tries. So the switch is refused, with exit code 1. The simulator's erase always works, but a worn chip's might not.
-- **What if a bit of the block that holds the choice goes weak by itself?** It looks just like a torn switch, which has to count, so the other slot becomes active. The simulator loses no bit. On a chip that does, a second copy of the choice would be needed.
+- **Is a block blank if it has weak bits, but no cleared one?** A torn attempt or a torn erase leaves such a block. The ticket skips the erase "when no bit has been cleared", but a weak bit is a spent attempt (rule 1), and a reset has to give it back (rule 7). So `reset` erases that block.
+- **Should `reset` give up on a block that its erase can't make blank?** It doesn't, so on a worn chip each reset erases again, despite rule 11. Such a block looks just like one that has booted since, and neither the chip nor its file records an erase. The simulator's erase always works.
 
 ## Rules that must always hold
 1. A bit that reads as neither cleanly set nor cleanly cleared counts as a spent attempt.
@@ -15,6 +15,8 @@
 8. However the power is cut, only `activate` changes the active slot, only to the slot named, and only once that slot has all its tries back.
 9. `activate` and `retire` never change the other slot's count, or take away the device's last try.
 10. The choice of the active slot is kept in the flash, outside the slots' blocks. There's no limit on switches, and a chip makes at least 16 before each erase that makes room for more.
+11. However many times in a row a slot is reset with the power steady, its block is erased once at most.
+12. A reset that skips its erase changes no bit of the chip.
 
 ## Other rules
 - An attempt on a slot that's used up is refused, and writes nothing.
@@ -26,5 +28,5 @@
 - A save replaces the chip's file, so a hard link to it keeps the old counts. A symbolic link is followed.
 - `activate` is refused if a worn switch block has no bit to clear even after its erase.
 - A cut applies only to its own line, and does nothing if that line is refused before it writes.
-- Retiring a slot that's already used up writes nothing to the chip, but still saves the same chip to its file, in case an earlier save didn't reach the disk.
+- Retiring a slot that's already used up, or resetting one that's blank, writes nothing to the chip, but still saves the same chip to its file, in case an earlier save didn't reach the disk.
 - A chip's file only has `switches` once a switch has spent a bit. A build from before `activate` refuses such a file.
