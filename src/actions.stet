@@ -16,7 +16,11 @@ pub type Action =
   | retire(Slot)
   | status
 
-pub type Answer = tries_left(Count) | chosen(Slot) | status(Status)
+pub type Answer =
+  | tries_left(Count)
+  | nothing_to_erase(Count)  // the tries left, from a reset that skipped its erase
+  | chosen(Slot)
+  | status(Status)
 
 // `next` is the slot that would be picked, and `a` and `b` are the tries left.
 pub data Status { active: Slot, next: Slot?, a: Count, b: Count }
@@ -63,7 +67,12 @@ pub spec fn Action.answer(self, before: Counters, after: Counters) -> Answer? {
     } else {
       none
     }
-    :tries(slot) | :reset(slot) | :activate(slot) => :tries_left(after.tries_left(slot))
+    :tries(slot) | :activate(slot) => :tries_left(after.tries_left(slot))
+    :reset(slot) => if before.attempts(slot) == 0 {
+      :nothing_to_erase(after.tries_left(slot))
+    } else {
+      :tries_left(after.tries_left(slot))
+    }
     :pick | :boot => if before.pick() is some(slot) { :chosen(slot) } else { none }
     :retire(slot) => if before.tries_left(slot) > 0 and before.tries_left(slot.other()) == 0 {
       none
@@ -83,12 +92,18 @@ pub fn Action.perform(self, edit device: Device, power: Power) -> Answer {
   claim device.counters.tries == old device.counters.tries
 
   // The answer is the one that it owes. A choice follows the chip, which may have lost a bit.
-  claim if succeeds and (self is not :pick | :boot | :retire(_) or flash.lost_no_bit()) {
+  claim if succeeds
+      and (self is not :pick | :boot | :reset(_) | :retire(_) or flash.lost_no_bit()) {
     result == @answer(old device.counters, device.counters)
   }
 
   claim if succeeds and self is :pick | :boot {
     last Device.pick returned slot and result == :chosen(slot)
+  }
+
+  claim if succeeds and self is :reset(slot) {
+    left = device.counters.tries_left(slot)
+    if Flash.erase called { result == :tries_left(left) } else { result == :nothing_to_erase(left) }
   }
 
   claim if succeeds and self is :retire(slot) {
@@ -146,7 +161,10 @@ pub fn Action.perform(self, edit device: Device, power: Power) -> Answer {
   }
 
   claim if succeeds and @writes() {
-    power == :steady or (self is :retire(_) and Flash.program never called)
+    power == :steady
+      or (self is :reset(_) | :retire(_)
+        and Flash.program never called
+        and Flash.erase never called)
   }
 
   // Nothing else costs a try but a retirement, and a reset gives them all back.
@@ -275,8 +293,9 @@ pub fn Action.perform(self, edit device: Device, power: Power) -> Answer {
     :pick => :chosen(device.pick())
     :boot => :chosen(device.boot(power))
     :reset(slot) => {
-      device.reset(slot, power)
-      :tries_left(device.counters.tries_left(slot))
+      has_erased = device.reset(slot, power)
+      left = device.counters.tries_left(slot)
+      if has_erased { :tries_left(left) } else { :nothing_to_erase(left) }
     }
     :activate(slot) => {
       device.activate(slot, power)
@@ -306,7 +325,7 @@ pub fn Status.line(self) -> Text {
 // Just the number, the slot's name or the status, so that a shell script can use it.
 pub fn Answer.value(self) -> Text {
   match self {
-    :tries_left(count) => "{count}"
+    :tries_left(count) | :nothing_to_erase(count) => "{count}"
     :chosen(slot) => "{slot.name}"
     :status(status) => status.line()
   }
@@ -315,6 +334,7 @@ pub fn Answer.value(self) -> Text {
 pub fn Answer.description(self) -> Text {
   match self {
     :tries_left(count) => "{count.with_noun("try", "tries")} left"
+    :nothing_to_erase(_) => "nothing to erase"
     :chosen(slot) => "slot {slot.name}"
     :status(status) => status.line()
   }

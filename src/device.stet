@@ -205,16 +205,21 @@ pub fn Device.boot(edit self, power: Power) -> Slot {
   slot
 }
 
-// Gives a slot all its tries back, after a good boot.
-pub fn Device.reset(edit self, slot: Slot, power: Power) {
+// Gives a slot all its tries back, after a good boot. Returns whether that took an erase, which a
+// blank block is spared.
+pub fn Device.reset(edit self, slot: Slot, power: Power) -> Bool {
   claim before Flash.erase(_, block, _) { block == slot.block }
-  claim if power == :steady { succeeds } else { fails Stop.power_lost }
+  claim if power == :steady or Flash.erase never called { succeeds } else { fails Stop.power_lost }
+  claim if succeeds { result == (Flash.erase called) }
   claim @counters.only_differs_in(slot, old @counters)
   claim is_fresh(@counters, slot.block)
   claim Flash.program never called
 
   // An erase that finishes gives every try back, and one that never began gives none.
-  claim if succeeds { Flash.erase(block: slot.block) returned _ }
+  claim if succeeds {
+    Flash.erase(block: slot.block) returned _ or @counters.attempts(slot) == 0
+  }
+
   claim if power is :steady | :cut_after and flash.lost_no_bit() {
     @counters.tries_left(slot) == @counters.tries
   }
@@ -222,11 +227,15 @@ pub fn Device.reset(edit self, slot: Slot, power: Power) {
   claim if power == :cut_before { @counters.attempts(slot) >= (old @counters).attempts(slot) }
   claim if power == :cut_before and flash.lost_no_bit() { is_unchanged(old @counters, @counters) }
 
-  @erase(slot.block, power)
+  // A block with a weak bit isn't blank, since that's a spent attempt too.
+  @read(slot.block)
+  if @counters.reading(slot.block) == flash.erased { return false }
+  @erase_slot(slot, power)
+  true
 }
 
-// Resets a slot, and then makes it the active one. If that takes a switch, a cut falls on the
-// switch, or on the erase that makes room for it.
+// Erases a slot's block, and then makes it the active one. If that takes a switch, a cut falls on
+// the switch, or on the erase that makes room for it.
 pub fn Device.activate(edit self, slot: Slot, power: Power) {
   claim if succeeds { power == :steady }
   claim if fails {
@@ -249,9 +258,9 @@ pub fn Device.activate(edit self, slot: Slot, power: Power) {
   }
 
   @read(switch_block)
-  if @counters.active() == slot { return @reset(slot, power) }
+  if @counters.active() == slot { return @erase_slot(slot, power) }
 
-  @reset(slot, :steady)
+  @erase_slot(slot, :steady)
   if @counters.attempts(slot) > 0 { fail Stop.erase_failed }
 
   if @counters.reading(switch_block).set == 0 {
@@ -316,6 +325,26 @@ pub fn Device.retire(edit self, slot: Slot, power: Power) {
   if @counters.tries_left(slot) == 0 { return }
   if @counters.tries_left(slot.other()) == 0 { fail Stop.only_slot_left(slot) }
   @program(slot.block, counter.final_word(@counters.reading(slot.block), @counters.tries), power)
+}
+
+// Erases a slot's block, even if it's blank.
+fn Device.erase_slot(edit self, slot: Slot, power: Power) {
+  claim before Flash.erase(_, block, _) { block == slot.block }
+  claim if power == :steady { succeeds } else { fails Stop.power_lost }
+  claim @counters.only_differs_in(slot, old @counters)
+  claim is_fresh(@counters, slot.block)
+  claim Flash.program never called
+
+  // An erase that finishes gives every try back, and one that never began gives none.
+  claim if succeeds { Flash.erase(block: slot.block) returned _ }
+  claim if power is :steady | :cut_after and flash.lost_no_bit() {
+    @counters.tries_left(slot) == @counters.tries
+  }
+
+  claim if power == :cut_before { @counters.attempts(slot) >= (old @counters).attempts(slot) }
+  claim if power == :cut_before and flash.lost_no_bit() { is_unchanged(old @counters, @counters) }
+
+  @erase(slot.block, power)
 }
 
 // Clears one bit of a block that has just been read, and found to have one set.

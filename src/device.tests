@@ -86,8 +86,42 @@ test "a reset gives back one slot's tries, or some of them if it's torn" {
   expect device.left() == (0, 3)
   expect device.reset(:a, :cut_halfway) fails Stop.power_lost
   expect device.left() == (2, 3)
-  device.reset(:a, :steady)
+  expect device.reset(:a, :steady)
   expect device.left() == (4, 3)
+}
+
+test "a reset of a blank block makes no write, however it's cut" (saved: Counters, slot: Slot) {
+  var blank = saved
+  blank.record(slot.block, flash.erased)
+  var device = Device(blank)
+  before = device.counters
+  expect not device.reset(slot, each(Power.all))
+  expect device.counters == before and Flash.erase never called and Flash.program never called
+}
+
+test "a reset erases a block with any one bit cleared or weak, even since it was last read" {
+  bit = u32(1) << each(0..flash.block_bits)
+  var device = Device(Counters.erased(3))
+  device.damage(Slot.b.block, Reading { set: ~bit, cleared: each(0, bit) })
+  expect device.reset(:b, :steady)
+  expect device.counters == Counters.erased(3)
+}
+
+test "whatever the chip held, resets in a row erase once at most" (saved: Counters, slot: Slot) {
+  var device = Device(saved)
+  for _ in 0..5 {
+    _ = device.reset(slot, :steady)
+    expect device.counters.tries_left(slot) == saved.tries
+  }
+
+  expect Flash.erase.calls.size == Int(saved.attempts(slot) > 0)
+}
+
+test "an activation erases its slot's block, even if that's blank" {
+  slot = each(Slot.all)
+  var device = Device(Counters.erased(3))
+  expect Action.activate(slot).perform(edit device, :steady) == :tries_left(3)
+  expect Flash.erase.calls.map(call => call.args.block) == [slot.block]
 }
 
 test "whatever the chip held, a slot boots exactly as often as it has tries" (saved: Counters) {
@@ -195,7 +229,7 @@ test "the simulator loses no bit, unless an erase is torn" (
     if not resets {
       device.attempt(slot, power) catch _ {}
     } else if power != :cut_halfway {
-      device.reset(slot, power) catch _ {}
+      _ = device.reset(slot, power) catch _ {}
     }
   }
 
@@ -250,7 +284,7 @@ test "a chip that erases after its power was cut stops the device" {
     var device = Device(Counters.erased(3))
     device.attempt(:a, :steady) catch _ {}
     with Flash = OwnPower { power: :cut_after } {
-      device.reset(:a, :cut_before) catch _ {}
+      _ = device.reset(:a, :cut_before) catch _ {}
     }
   }) fails tasks.StopReport { reason: :panic, .. }
 }
@@ -283,9 +317,10 @@ test "a chip that ignores a power cut, or makes one up, stops the device" {
   resets = each(false, true)
   expect tasks.isolated(() => {
     var device = Device(Counters.erased(3))
+    device.attempt(:a, :steady) catch _ {}  // So a reset has something to erase.
     with Flash = OwnPower { power: actual } {
       if resets {
-        device.reset(:a, scripted) catch _ {}
+        _ = device.reset(:a, scripted) catch _ {}
       } else {
         device.attempt(:a, scripted) catch _ {}
       }

@@ -45,8 +45,8 @@ type Command =
   | tries(slot: Slot)  // print a slot's tries left
   | pick  // print the slot to boot
   | boot  // pick a slot, record its attempt, and print it
-  | reset(slot: Slot)  // erase a slot's block after a good boot, and print its tries left
-  | activate(slot: Slot)  // reset a slot, make it the active one, and print its tries left
+  | reset(slot: Slot)  // erase a slot's block unless it's blank, and print its tries left
+  | activate(slot: Slot)  // erase a slot's block, make it active, and print its tries left
   | retire(slot: Slot)  // use a slot up before its image is written, and print 0
   | status  // print the active slot, the slot to boot, and each one's tries left
   | replay(script: cli.FileOrDash)  // run a script of those actions, with power cuts
@@ -187,7 +187,7 @@ spec fn leaves(action: Action, was: Counters, now: Counters) -> Bool {
 
 spec fn is_answer(output: Str, action: Action, was: Counters, now: Counters) -> Bool {
   match action.answer(was, now) {
-    some(:tries_left(count)) => output == "{count}\n"
+    some(:tries_left(count) | :nothing_to_erase(count)) => output == "{count}\n"
     some(:chosen(slot)) => output == "{slot.name}\n"
     some(:status(status)) => {
       next = status.next?.name else "none"
@@ -231,8 +231,8 @@ fn perform(chip: Path, action: Action) -> Text {
   }
 
   answer = if action.writes() {
-    // Even a retirement that writes nothing to the chip is saved. The save that used the slot up
-    // may have failed to reach the disk, and the caller is about to overwrite that slot's image.
+    // Even a retirement or a reset that writes nothing to the chip is saved. The save that did its
+    // work may have failed to reach the disk, and a power loss would then undo it.
     chip_file.change(chip, (edit device) => action.perform(edit device, :steady))
   } else {
     var device = chip_file.open(chip)

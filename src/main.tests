@@ -218,7 +218,7 @@ const cut_activations = """
   activate a cut after   power lost                   a=111 b=1?1
   pick                   slot a                       a=111 b=1?1
   activate b             3 tries left                 a=111 b=111 active=b
-  reset a cut halfway    power lost                   a=111 b=111 active=b
+  reset a cut halfway    nothing to erase             a=111 b=111 active=b
   pick                   slot b                       a=111 b=111 active=b
   """
 

@@ -31,6 +31,15 @@ fn Model.spend(edit self, slot: Slot, power: Power) {
   if power != :cut_before { @left[slot] -= 1 }
 }
 
+fn Model.erase(edit self, slot: Slot, power: Power) {
+  spent = @tries - @left[slot]
+  @left[slot] += match power {
+    :cut_before => 0
+    :cut_halfway => spent / 2
+    :steady | :cut_after => spent
+  }
+}
+
 fn Model.switch_to(edit self, slot: Slot, power: Power) {
   if power == :cut_before { return }
   if @room == 0 {
@@ -59,19 +68,18 @@ fn Model.outcome(edit self, step: Step) -> Text {
       if step.power == :steady { @tries_text(slot) } else { "power lost" }
     }
     :reset(slot) => {
-      spent = @tries - @left[slot]
-      @left[slot] += match step.power {
-        :cut_before => 0
-        :cut_halfway => spent / 2
-        :steady | :cut_after => spent
-      }
-
+      if @left[slot] == @tries { return "nothing to erase" }
+      @erase(slot, step.power)
       if step.power == :steady { @tries_text(slot) } else { "power lost" }
     }
     :activate(slot) => {
-      if slot == @active { return @outcome(Step { ..step, action: :reset(slot) }) }
-      @left[slot] = @tries
-      @switch_to(slot, step.power)
+      if slot == @active {
+        @erase(slot, step.power)
+      } else {
+        @erase(slot, :steady)
+        @switch_to(slot, step.power)
+      }
+
       if step.power == :steady { @tries_text(slot) } else { "power lost" }
     }
     :retire(slot) => {
