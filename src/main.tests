@@ -265,6 +265,101 @@ test "there's no limit on switches" with scenarios {
   with_chip(() => expect_replay(saved, "{there_and_back}\n".repeat(35) + ending))
 }
 
+const repeated_resets = """
+  reset a                nothing to erase             a=111 b=111
+  boot                   slot a                       a=011 b=111
+  reset a                3 tries left                 a=111 b=111
+  reset a                nothing to erase             a=111 b=111
+  reset a                nothing to erase             a=111 b=111
+  reset b                nothing to erase             a=111 b=111
+  status                 active=a next=a a=3 b=3      a=111 b=111
+  """
+
+test "only the first reset after a boot erases, and each prints the tries left" with scenarios {
+  saved = `{"tries":3,"blocks":[{"set":4294967295,"cleared":0},{"set":4294967295,"cleared":0}]}`
+  with_chip(() => {
+    expect_replay(saved, repeated_resets)
+    expect run_command("chip reset a") == printed("3")
+    expect read_file("chip") == saved + "\n"
+  })
+}
+
+const cut_resets = """
+  reset a cut before     nothing to erase             a=111 b=111
+  reset a cut halfway    nothing to erase             a=111 b=111
+  reset b cut after      nothing to erase             a=111 b=111
+  boot                   slot a                       a=011 b=111
+  reset a cut before     power lost                   a=011 b=111
+  reset a cut after      power lost                   a=111 b=111
+  reset a cut after      nothing to erase             a=111 b=111
+  boot                   slot a                       a=011 b=111
+  boot                   slot a                       a=001 b=111
+  reset a cut halfway    power lost                   a=1?1 b=111
+  """
+
+test "a cut does nothing to a reset that skips its erase" with scenarios {
+  saved = `{"tries":3,"blocks":[{"set":4294967295,"cleared":0},{"set":4294967295,"cleared":0}]}`
+  with_chip(() => expect_replay(saved, cut_resets))
+}
+
+const resets_of_both_slots = """
+  activate b             2 tries left                 a=11 b=11 active=b
+  reset b                nothing to erase             a=11 b=11 active=b
+  boot                   slot b                       a=11 b=01 active=b
+  reset a                nothing to erase             a=11 b=01 active=b
+  reset b                2 tries left                 a=11 b=11 active=b
+  reset b cut halfway    nothing to erase             a=11 b=11 active=b
+  retire a               0 tries left                 a=00 b=11 active=b
+  reset b                nothing to erase             a=00 b=11 active=b
+  reset a                2 tries left                 a=11 b=11 active=b
+  reset a                nothing to erase             a=11 b=11 active=b
+  """
+
+test "a reset goes by its own slot's block, active or not" with scenarios {
+  saved = `{"tries":2,"blocks":[{"set":4294967295,"cleared":0},{"set":4294967295,"cleared":0}]}`
+  with_chip(() => expect_replay(saved, resets_of_both_slots))
+}
+
+const blank_activations = """
+  activate a             1 try left                   a=1 b=1
+  activate a cut halfway power lost                   a=1 b=1
+  reset a cut halfway    nothing to erase             a=1 b=1
+  activate b cut before  power lost                   a=1 b=1
+  activate b cut after   power lost                   a=1 b=1 active=b
+  activate b             1 try left                   a=1 b=1 active=b
+  activate b cut before  power lost                   a=1 b=1 active=b
+  reset b                nothing to erase             a=1 b=1 active=b
+  """
+
+test "an activation erases a blank block, and takes its cut" with scenarios {
+  saved = `{"tries":1,"blocks":[{"set":4294967295,"cleared":0},{"set":4294967295,"cleared":0}]}`
+  with_chip(() => expect_replay(saved, blank_activations))
+}
+
+const high_bit_reset = """
+  reset a                nothing to erase             a=111 b=11111110
+  tries b                2 tries left                 a=111 b=11111110
+  reset b                3 tries left                 a=111 b=111
+  reset b                nothing to erase             a=111 b=111
+  """
+
+test "a reset erases a bit that's cleared beyond the slot's tries" with scenarios {
+  saved = `{"tries":3,"blocks":[{"set":4294967295,"cleared":0},{"set":4294967167,"cleared":128}]}`
+  with_chip(() => expect_replay(saved, high_bit_reset))
+}
+
+const weak_bit_resets = """
+  boot cut halfway       power lost                   a=?11 b=111
+  reset a cut halfway    power lost                   a=?11 b=111
+  reset a                3 tries left                 a=111 b=111
+  reset a                nothing to erase             a=111 b=111
+  """
+
+test "a block whose only spent bit is weak isn't blank" with scenarios {
+  saved = `{"tries":3,"blocks":[{"set":4294967295,"cleared":0},{"set":4294967295,"cleared":0}]}`
+  with_chip(() => expect_replay(saved, weak_bit_resets))
+}
+
 test "a script with a mistake changes nothing" with scenarios {
   with_chip(() => {
     expect run_command("chip replay -", input: "boot\n\nreset c\n")
@@ -321,6 +416,12 @@ test "an activation beside another command acts as if one ran after the other" w
   set_time_limit(120s)
   other = each("chip activate a", "chip activate b", "chip retire b", "chip boot", "chip status")
   with_chip(() => check_concurrent("chip activate b", other))
+}
+
+test "a reset of a blank block loses no attempt that's made beside it" with scenarios {
+  set_time_limit(120s)
+  other = each("chip boot", "chip attempt b", "chip reset a")
+  with_chip(() => check_concurrent("chip reset a", other))
 }
 
 test "of two inits at once, only one makes the chip" with scenarios {

@@ -67,3 +67,11 @@ awk 'BEGIN { for (i = 0; i < 20000; i++) print "retire b\nactivate b\nretire a\n
 "$PROGRAM" updated replay script > report
 expect "$(grep -c 'active=a next=a a=32 b=32' report)" 20000
 expect "$(grep -c ' active=b$' report)" 40000
+
+# Ten weeks of health checks, with a boot each day, erase once a day.
+"$PROGRAM" healthy init
+awk 'BEGIN { for (i = 0; i < 70 * 1440; i++) print (i % 1440 ? "reset a" : "boot\nreset a") }' > script
+"$PROGRAM" healthy replay script > report
+expect "$(grep -c '3 tries left' report)" 70
+expect "$(grep -c 'nothing to erase' report)" $((70 * 1439))
+expect "$("$PROGRAM" healthy reset a)" 3
