@@ -284,6 +284,24 @@ pub fn Action.perform(self, edit device: Device, power: Power) -> Answer {
         and switches.set == 0)
   }
 
+  // A reset never wears a block that reads as blank, but an activation always erases.
+  claim before Flash.erase(_, block, _) {
+    if self is :reset(_) {
+      last Flash.read(block: block) returned reading and counter.attempts(reading) > 0
+    }
+  }
+
+  claim if self is :reset(slot) and flash.lost_no_bit() {
+    Flash.erase.calls.size == Int((old device.counters).attempts(slot) > 0)
+  }
+
+  claim if self is :activate(slot) { Flash.erase(block: slot.block) called }
+
+  // A reset only skips its erase if no try is spent, and then it changes no bit, however it's cut.
+  claim if self is :reset(slot) and Flash.erase never called {
+    succeeds and device.counters.attempts(slot) == 0 and device.counters == old device.counters
+  }
+
   match self {
     :attempt(slot) => {
       device.attempt(slot, power)

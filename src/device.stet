@@ -208,12 +208,25 @@ pub fn Device.boot(edit self, power: Power) -> Slot {
 // Gives a slot all its tries back, after a good boot. Returns whether that took an erase, which a
 // blank block is spared.
 pub fn Device.reset(edit self, slot: Slot, power: Power) -> Bool {
-  claim before Flash.erase(_, block, _) { block == slot.block }
   claim if power == :steady or Flash.erase never called { succeeds } else { fails Stop.power_lost }
   claim if succeeds { result == (Flash.erase called) }
   claim @counters.only_differs_in(slot, old @counters)
   claim is_fresh(@counters, slot.block)
   claim Flash.program never called
+
+  // It erases once if the block shows a spent bit. Otherwise it only reads, and no bit changes.
+  claim Flash.erase.calls.size <= 1
+  claim before Flash.erase(_, block, _) {
+    block == slot.block
+      and last Flash.read(block: block) returned reading
+      and counter.attempts(reading) > 0
+  }
+
+  claim if Flash.erase never called {
+    @counters.attempts(slot) == 0 and @counters.blocks == (old @counters).blocks
+  }
+
+  claim if flash.lost_no_bit() { (Flash.erase called) == ((old @counters).attempts(slot) > 0) }
 
   // An erase that finishes gives every try back, and one that never began gives none.
   claim if succeeds {
@@ -237,6 +250,7 @@ pub fn Device.reset(edit self, slot: Slot, power: Power) -> Bool {
 // Erases a slot's block, and then makes it the active one. If that takes a switch, a cut falls on
 // the switch, or on the erase that makes room for it.
 pub fn Device.activate(edit self, slot: Slot, power: Power) {
+  claim Flash.erase(block: slot.block) called
   claim if succeeds { power == :steady }
   claim if fails {
     (fails Stop.power_lost and power != :steady)

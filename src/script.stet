@@ -2,7 +2,7 @@
 // it may end with `cut before`, `cut halfway` or `cut after`. A # starts a comment.
 import ./actions { Action }
 import ./device { Device, only_falls_by_erase }
-import ./flash { Power }
+import ./flash { Flash, Power }
 import ./slots { Counters, Slot }
 
 pub data Step { action: Action, power: Power }
@@ -110,6 +110,11 @@ pub spec fn boots_are_paid(steps: [Step], before: Counters, after: Counters) -> 
     or after.total_left() <= max(before.total_left() - begun(steps, :boot), 0)
 }
 
+// Whether the steps do nothing but reset this slot, with the power steady.
+spec fn only_resets(steps: [Step], slot: Slot) -> Bool {
+  every step in steps { step == Step { action: :reset(slot), power: :steady } }
+}
+
 // Runs every step, since the power comes back after a cut. Returns a line for each, with the step,
 // what came of it, both counters' bits, and a mark if b is active.
 pub fn replay(edit device: Device, steps: [Step]) -> Text {
@@ -124,10 +129,22 @@ pub fn replay(edit device: Device, steps: [Step]) -> Text {
   claim attempts_are_paid(steps, old device.counters, device.counters)
   claim boots_are_paid(steps, old device.counters, device.counters)
 
+  // However many times in a row a slot is reset, its block is erased once at most.
+  claim every slot: Slot {
+    if only_resets(steps, slot) and flash.lost_no_bit() { Flash.erase.calls.size <= 1 }
+  }
+
   var report = ""
   for done, step in steps {
     // Each step pays for itself, so the rule holds for the steps that are done.
     invariant attempts_are_paid(steps[..done], old device.counters, device.counters)
+
+    // The first erase leaves the block blank, and so it's the last.
+    invariant every slot: Slot {
+      if only_resets(steps, slot) and flash.lost_no_bit() {
+        Flash.erase.calls.size <= Int(device.counters.attempts(slot) == 0)
+      }
+    }
 
     outcome = step.action.perform(edit device, step.power).description() catch stop { "{stop}" }
     report.add("{step.line().pad_end(23)}{outcome.pad_end(29)}")
