@@ -23,13 +23,18 @@ $ bootcount chip.json reset a
 | `tries SLOT` | Reads a slot's counter | the tries left |
 | `pick` | Chooses the active slot while it has tries, and then the other | the slot |
 | `boot` | Picks a slot and records its attempt, in one step | the slot |
-| `reset SLOT` | Erases the slot's block, after a good boot | the tries left |
-| `activate SLOT` | Erases the slot's block, and then makes it the active slot | the tries left |
+| `reset SLOT` | Erases the slot's block after a good boot, unless it's blank | the tries left |
+| `activate SLOT` | Erases the slot's block, even if it's blank, and then makes it the active slot | the tries left |
 | `retire SLOT` | Uses the slot up, unless it's the only one with tries left | `0` |
 | `status` | Reads the active slot, the one to boot (or `none`) and the tries left | `active=b next=a a=3 b=0` |
 | `replay SCRIPT` | Runs a script (`-` for standard input), and saves the chip that it leaves | a line for each step |
 
 It exits with 1 if there's no try left to spend or to pick, or if `retire` or `activate` is refused, with 2 for a bad command line, script or file or a failing disk, with 3 if the work was done but the output was lost, and with 101 for a panic.
+
+## When a reset erases
+`reset` reads the slot's block, and erases it only if one of its 32 bits is cleared or weak. A blank block, as on a new chip or just after a reset, is left alone, whether or not its slot is active. So a health check can run `reset` as often as it likes, and only the first after a boot wears the chip. Either way it prints the tries left, and exits with 0.
+
+In a replay's report, a reset that skips its erase says `nothing to erase`. It makes no write, so a cut on its line does nothing.
 
 ## Updating the firmware
 Retire the spare slot, so that a half-written image can't boot. Write the image, and then activate the slot. If it uses up its tries, the old slot boots, though the new one stays active.
@@ -76,7 +81,7 @@ activate b cut halfway power lost                   a=1?? b=111 active=b
 - Nothing boots when both slots are used up.
 - A slot gets three tries, unless `init` is given another number.
 - A torn erase costs no try. It sets some of the spent bits, and leaves the others weak. A real chip that clears a whole block before erasing it could lose tries there.
-- A reset prints the tries that the chip shows, even if a worn chip's erase gave none back. On such a chip, `activate` refuses to switch to the slot.
+- A reset prints the tries that the chip shows, even if a worn chip's erase gave none back. On such a chip the block never reads as blank, so each reset erases it again, and `activate` refuses to switch to the slot.
 - A bit that's lost between a read and its write stops the program.
 - A bit of the switch block that goes weak by itself counts as a switch. The simulator loses none.
 - A boot never waits for a replay. A replay starts again whenever another command changes the chip, so it can't finish while they keep doing that.
@@ -99,6 +104,7 @@ Nothing is proved about the C simulator, so the proofs start from what its reads
 - All three blocks are read before each choice. The active slot is chosen if it has a try. One that reads as used up is never chosen, and the choice only comes up empty when both do.
 - `boot` and `attempt` only print an answer once the file has been saved with fewer tries for that slot. No command saves twice, and what's saved reads back as the same chip.
 - An attempt or a boot asks the chip to clear at most one set bit. Work on one slot never writes to the other's block.
+- A reset erases once at most, and only a block that it has just read with a spent bit. One that skips its erase has read the block as blank, makes no write, and succeeds however it's cut. An `activate` always asks for its slot's erase.
 - The switch block is only written or erased by an `activate`, when it shows that the slot named isn't active, and that slot has been read with all its tries. A switch clears one bit, and the block is only erased once all 32 are spent.
 - `retire` makes at most one write and no erase, and only writes while the other slot reads as having a try. Once that write has begun, or `retire` has succeeded, the slot is used up.
 - A replay performs each step that was parsed once, in order and with its own cut, and saves the chip that they leave. A slot that wasn't reset or activated has then paid for each attempt that wasn't cut before its write. If neither was, the two have paid for each such boot, until no tries were left.
@@ -108,6 +114,7 @@ Nothing is proved about the C simulator, so the proofs start from what its reads
 **Proved if the chip also loses no bit by itself, and an erase sets every bit,** so that only the bits it was asked to clear read as spent. That isn't checked as it runs, since a bit that goes weak by itself has to count as an attempt.
 - An attempt or a boot costs exactly one try, or none if it's refused or cut before its write. A `retire` costs just its slot's tries. Nothing else costs a try.
 - A reset or an activation whose erase of the slot finishes gives all its tries back.
+- A reset erases just when its slot has a spent attempt. One with steady power leaves the block blank, in the file too, so the next one doesn't erase. A script of such resets of one slot erases once at most, however long it is.
 - Only `activate` changes the active slot. It makes the slot named active, unless it's cut before the switch or in the erase that makes room.
 - `activate` and `retire` never change the other slot's count, or take away the device's last try.
 - Any answer that `attempt`, `tries`, `pick`, `boot`, `reset`, `activate`, `retire` or `status` prints is right for what the file held, and so are the counts and the active slot that it saves. They only exit with 1 when there's no try to spend or to pick, or `retire` would take the last.
@@ -115,6 +122,7 @@ Nothing is proved about the C simulator, so the proofs start from what its reads
 **Only tested:**
 - The C simulator: that it loses no bit, that a torn bit reads as weak, that a write leaves the other blocks alone, and what a torn erase leaves. So it's only tested that a torn erase costs no try, and that one of the switch block leaves `a` active and room for 16 switches.
 - That the bits which a write clears are the lowest.
+- That a reset which skips its erase saves the very same bits, so that a weak one stays weak. The proofs only cover the counts and the active slot.
 - What a command line or a script's text means, what a replay's report says, the error messages, and when a command exits with 2.
 - That the file keeps the counts and the active slot when commands race, are killed or lose power. The proofs stop at the call that replaces the file if it hasn't changed.
 
