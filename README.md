@@ -97,24 +97,25 @@ Nothing is proved about the C simulator, so the proofs start from what its reads
 - refuses a write. The C code refuses any that would set a bit, and a bit that went weak between a read and the write after it would cause that.
 
 **Proved,** for any chip that passes those checks:
-- A slot's count is its cleared bits plus its weak bits.
+- A slot's count of spent attempts is its cleared bits plus its weak bits.
 - An attempt or a boot is spent once its write has begun, even if that's torn. One whose write is cut never succeeds.
 - A slot's count never goes down, during a run or in what's saved, unless an erase of its block has begun. A slot's block is only erased if the command, or its script, resets or activates that slot.
-- No write to any block has a one where the block, read just before, had a zero or a weak bit.
-- All three blocks are read before each choice. The active slot is chosen if it has a try. One that reads as used up is never chosen, and the choice only comes up empty when both do.
+- No write asks the chip to set a bit that was just read as cleared or weak.
+- All three blocks are read before each choice. The active slot is chosen if it has a try, and otherwise the other one. A slot that reads as used up is never chosen.
 - `boot` and `attempt` only print an answer once the file has been saved with fewer tries for that slot. No command saves twice, and what's saved reads back as the same chip.
 - An attempt or a boot asks the chip to clear at most one set bit. Work on one slot never writes to the other's block.
 - A reset erases once at most, and only a block that it has just read with a spent bit. One that skips its erase has read the block as blank, makes no write, and succeeds however it's cut. An `activate` always asks for its slot's erase.
-- The switch block is only written or erased by an `activate`, when it shows that the slot named isn't active, and that slot has been read with all its tries. A switch clears one bit, and the block is only erased once all 32 are spent.
+- The switch block is only written or erased by an `activate`, and only if the slot named isn't active yet and reads as having all its tries. A switch clears one bit, and the block is only erased once all 32 are spent.
 - `retire` makes at most one write and no erase, and only writes while the other slot reads as having a try. Once that write has begun, or `retire` has succeeded, the slot is used up.
-- A replay performs each step that was parsed once, in order and with its own cut, and saves the chip that they leave. A slot that wasn't reset or activated has then paid for each attempt that wasn't cut before its write. If neither was, the two have paid for each such boot, until no tries were left.
+- A replay performs each step once, in order and with its own cut, and saves the chip that they leave.
+- In a replay, each attempt that isn't `cut before` costs its slot a try, while it has any, unless the script also resets or activates that slot. Each such boot costs the device a try too, unless the script resets or activates either slot.
 - The chip that `init` saves has the tries that were asked for, none is spent, and `a` is active.
 - A command only exits with 0 once its answer is printed. It exits with 1 just when its action is refused, and with 3 just when that printing fails.
 
-**Proved if the chip also loses no bit by itself, and an erase sets every bit,** so that only the bits it was asked to clear read as spent. That isn't checked as it runs, since a bit that goes weak by itself has to count as an attempt.
+**Proved if no bit goes weak by itself, and each erase that begins sets every bit.** Neither is checked as the program runs. An erase that's `cut halfway` leaves weak bits, so for such a cut these rules are only tested.
 - An attempt or a boot costs exactly one try, or none if it's refused or cut before its write. A `retire` costs just its slot's tries. Nothing else costs a try.
 - A reset or an activation whose erase of the slot finishes gives all its tries back.
-- A reset erases just when its slot has a spent attempt. One with steady power leaves the block blank, in the file too, so the next one doesn't erase. A script of such resets of one slot erases once at most, however long it is.
+- A reset erases just when its slot has a spent attempt. With steady power it leaves the block blank, in the file too, so the next one doesn't erase. A script that does nothing but reset one slot, with no cuts, erases once at most.
 - Only `activate` changes the active slot. It makes the slot named active, unless it's cut before the switch or in the erase that makes room.
 - `activate` and `retire` never change the other slot's count, or take away the device's last try.
 - Any answer that `attempt`, `tries`, `pick`, `boot`, `reset`, `activate`, `retire` or `status` prints is right for what the file held, and so are the counts and the active slot that it saves. They only exit with 1 when there's no try to spend or to pick, or `retire` would take the last.
@@ -125,5 +126,7 @@ Nothing is proved about the C simulator, so the proofs start from what its reads
 - That a reset which skips its erase saves the very same bits, so that a weak one stays weak. The proofs only cover the counts and the active slot.
 - What a command line or a script's text means, what a replay's report says, the error messages, and when a command exits with 2.
 - That the file keeps the counts and the active slot when commands race, are killed or lose power. The proofs stop at the call that replaces the file if it hasn't changed.
+
+**Neither proved nor tested:** that a single command does nothing to the chip but its one action. The rules on which writes and erases an action makes are proved for the action itself, and for each step of a replay. So if a slip made the `reset` command erase a blank block, but print and save the same, no claim or test would notice.
 
 A file that's edited into another valid chip is believed.
