@@ -19,3 +19,22 @@
 8. **A hard link to the chip keeps the old counts,** so a spent try can be spent again through it.
 
 The limits on worn chips can't be reached with the simulator, and weren't tried.
+
+## 2027-01-07, at c63b6c2: no bug found
+This review looked where the one above didn't, and didn't repeat its random steps or damaged files.
+
+**Tried,** on the built program:
+- 969 runs of `init`, `boot` and `activate`, each killed or given an error at one of its file calls. The chip was always the old one or the new one, no answer came before its save, and the next command worked and left no stray file.
+- The simulator's process killed during a replay, which exits with 101 and saves nothing. A replay suspended and resumed around a `retire`, which it kept.
+- Odd command lines, `--tries` values and file names, closed standard streams, an empty environment, few file descriptors, and the program linked to or moved from its folder. A save keeps the file's permission bits and extended attributes.
+- 30 races of eight `init`s, 200 boots at once on ten chips in one folder, 100 resets beside 20 boots, and 600 reads during switches. All counts were right.
+- 100,000 steps took 1.3 s alone, and 5 s on one busy core.
+- The given cases, and a chip passed to and from a build from before `activate`.
+
+**Tried on scratch copies with a faulty simulator:** stuck bits in a slot or in the switch block, and a torn write that leaves no trace. Each did what README.md and NOTES.md say.
+
+**For the owner to decide,** besides the eight above. Each was seen:
+
+9. **A command that's suspended in its save holds off every boot.** This widens gap 5 to the health check. With a `reset` of a blank block stopped at its first sync, `boot` said that it was waiting for the lock, and was still waiting after 60 s. `status` still answered. Should a boot give up after a while?
+10. **On a worn chip, `activate` can succeed and leave the slot unable to boot.** It only refuses when it has to switch, but a failed update leaves its slot active. On a scratch copy whose erase of b does nothing, `activate b`, three boots, `retire b` and `activate b` printed `0` and exited with 0. So an updater that goes by the exit code reports success, and a still boots. The committed simulator can't reach this.
+11. **A small limit on file size makes the program panic,** though the chip's file is tiny. Under `ulimit -f 100`, `status` fails with "the program has too many open files", and under `ulimit -f 0`, `boot` does too, exiting with 101 and changing nothing. `ulimit -f 1000` is enough. The limit falls on the memory that Stet shares with the simulator's process.
