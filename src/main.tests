@@ -1,6 +1,7 @@
 // These tests run the real main, with the real C simulator, on a simulated machine.
+import sim
 import server/scenarios { CommandResult, check_all_or_nothing, check_concurrent }
-import server/scenarios { read_file, run_command, write_file }
+import server/scenarios { read_file, run_command, start_command, write_file }
 
 // Runs a test's commands on a machine where the file "chip" is a new chip with two tries a slot.
 fn with_chip(scene: fn()) {
@@ -444,5 +445,33 @@ test "whatever fails, an activation or a retirement is saved whole or not at all
   with_chip(() => {
     expect run_command("chip attempt b") == printed("1")
     check_all_or_nothing(command, reads: ["chip status"])
+  })
+}
+
+// Runs a command, and returns none if it's still running after this long.
+fn run_for(time: Duration, arguments: Str) -> CommandResult? {
+  process = start_command(arguments)
+  exit_code = try process.wait_for_exit(time)
+  CommandResult { exit_code, stdout: process.stdout(), stderr: process.stderr() }
+}
+
+// By this file operation, a reset has its turn to save, and has yet to replace the file.
+const mid_save = 10
+
+test "a boot gives up after ten seconds behind a reset that's stalled in its save" with scenarios {
+  with_chip(() => {
+    _ = sim.pause_at_file_operation(
+      mid_save,
+      1m,
+      () => run_command("chip reset a"),
+      _ => {
+        started = Clock.monotonic()
+        expect run_for(40s, "chip boot") == refused(2, "\"chip\": it's busy")
+        expect 10s <= Clock.monotonic() - started < 11s
+      },
+    )
+
+    expect run_command("chip status") == printed("active=a next=a a=2 b=2")
+    expect run_command("chip boot") == printed("a")
   })
 }
