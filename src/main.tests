@@ -475,3 +475,46 @@ test "a boot gives up after ten seconds behind a reset that's stalled in its sav
     expect run_command("chip boot") == printed("a")
   })
 }
+
+// Fails unless a command that says that it's busy has failed, and left its file as it was.
+fn expect_busy_is_harmless(outcome: CommandResult, was: Text?, now: Text?) {
+  if outcome.stderr.contains("busy") {
+    expect outcome.exit_code == 2 and outcome.stdout == "" and now == was
+  }
+}
+
+test "wherever a command stalls, another ends in ten seconds, and busy is harmless" with scenarios {
+  set_time_limit(120s)
+  (file, stalled, other) = each<(Str, Str, Str)>(
+    ("chip", "reset a", "boot"),
+    ("chip", "reset a", "attempt b"),
+    ("chip", "boot", "reset a"),
+    ("chip", "boot", "activate b"),
+    ("chip", "activate b", "retire b"),
+    ("chip", "activate b", "replay script"),
+    ("chip", "replay script", "boot"),
+    ("chip", "replay script", "status"),
+    ("chip", "retire b", "init"),
+    ("new", "init", "init --tries 1"),
+  )
+  operation = each(1..=25)
+  with_chip(() => {
+    write_file("script", "boot cut halfway\nboot\n")
+    (resumed, during) = sim.pause_at_file_operation(
+      operation,
+      1m,
+      () => run_command("{file} {stalled}"),
+      _ => (read_file(file), run_for(11s, "{file} {other}"), read_file(file)),
+    )
+
+    if operation == 25 { expect during is none }  // So no operation was left out.
+    (before, ended, after) = during else return
+    outcome = ended else panic("the command is still waiting")
+    expect outcome.exit_code == 0
+      or outcome == refused(2, "\"{file}\": it's busy")
+      or outcome == refused(2, "\"{file}\": it already exists")
+    expect_busy_is_harmless(outcome, before, after)
+    expect_busy_is_harmless(resumed, after, read_file(file))
+    expect not resumed.stderr.contains("it was stopped")  // Running out of time is being busy.
+  })
+}
