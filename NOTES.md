@@ -17,6 +17,7 @@
 10. The choice of the active slot is kept in the flash, outside the slots' blocks. There's no limit on switches, and a chip makes at least 16 before each erase that makes room for more.
 11. However many times in a row a slot is reset with the power steady, its block is erased once at most.
 12. A reset that skips its erase changes no bit of the chip.
+13. No command waits without end for a stalled one, and one that says `busy` has changed nothing.
 
 ## Other rules
 - An attempt on a slot that's used up is refused, and writes nothing.
@@ -25,6 +26,7 @@
 - A weak bit stays weak until a write changes it. The slot's next attempt clears it fully, at no extra cost.
 - A replay goes on after a power cut or a refusal, and exits with 0. A script with a mistake on any line runs no step.
 - If the disk fails late in a save, the command exits with 2 and prints no answer, but its change may have been made.
+- A command's 10 seconds of waiting are added up over all its tries to save. The time that its own save takes counts too, so a command that's held up there may say `busy` when it goes on.
 - A save replaces the chip's file, so a hard link to it keeps the old counts. A symbolic link is followed.
 - `activate` is refused if a worn switch block has no bit to clear even after its erase.
 - A cut applies only to its own line, and does nothing if that line is refused before it writes.

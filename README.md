@@ -29,7 +29,10 @@ $ bootcount chip.json reset a
 | `status` | Reads the active slot, the one to boot (or `none`) and the tries left | `active=b next=a a=3 b=0` |
 | `replay SCRIPT` | Runs a script (`-` for standard input), and saves the chip that it leaves | a line for each step |
 
-It exits with 1 if there's no try left to spend or to pick, or if `retire` or `activate` is refused, with 2 for a bad command line, script or file or a failing disk, with 3 if the work was done but the output was lost, and with 101 for a panic.
+It exits with 1 if there's no try left to spend or to pick, or if `retire` or `activate` is refused, with 2 for a bad command line, script or file, a busy chip or a failing disk, with 3 if the work was done but the output was lost, and with 101 for a panic.
+
+## When a save can't finish
+Commands take turns to save the chip. One that has waited 10 seconds for its turn gives up: it prints no answer, changes nothing, says `busy` and exits with 2. A disk that's this slow may have the same effect. The time that a replay spends on its steps doesn't count, and `tries`, `pick` and `status` never wait for a turn.
 
 ## When a reset erases
 `reset` reads the slot's block, and erases it only if one of its 32 bits is cleared or weak. A blank block, as on a new chip or just after a reset, is left alone, whether or not its slot is active. So a health check can run `reset` as often as it likes, and only the first after a boot wears the chip. Either way it prints the tries left, and exits with 0.
@@ -84,7 +87,8 @@ activate b cut halfway power lost                   a=1?? b=111 active=b
 - A reset prints the tries that the chip shows, even if a worn chip's erase gave none back. On such a chip the block never reads as blank, so each reset erases it again, and `activate` refuses to switch to the slot.
 - A bit that's lost between a read and its write stops the program.
 - A bit of the switch block that goes weak by itself counts as a switch. The simulator loses none.
-- A boot never waits for a replay. A replay starts again whenever another command changes the chip, so it can't finish while they keep doing that.
+- A boot waits for a replay's save, for 10 seconds at most, but not for its steps.
+- Commands that keep changing the chip can hold off a replay, since it starts again after each change.
 - A lone CR ends no line of a script, so a `#` hides all that follows, up to the next LF.
 
 ## How sure it is
@@ -126,6 +130,7 @@ Nothing is proved about the C simulator, so the proofs start from what its reads
 - That a reset which skips its erase saves the very same bits, so that a weak one stays weak. The proofs only cover the counts and the active slot.
 - What a command line or a script's text means, what a replay's report says, the error messages, and when a command exits with 2.
 - That the file keeps the counts and the active slot when commands race, are killed or lose power. The proofs stop at the call that replaces the file if it hasn't changed.
+- That a command gives up after waiting 10 seconds, and that one which says `busy` has changed nothing.
 
 **Neither proved nor tested:** that a single command does nothing to the chip but its one action. The rules on which writes and erases an action makes are proved for the action itself, and for each step of a replay. So if a slip made the `reset` command erase a blank block, but print and save the same, no claim or test would notice.
 

@@ -2,13 +2,17 @@
 import file_changes
 import io
 import json
+import tasks
 import ./device { Device }
 import ./slots { Counters }
 
 pub data NotAChip { reason: json.Error }
 
+// How long a command may wait for its turn to save, in all. After that, it fails with :busy.
+const max_wait = 10s
+
 // Fails if the file exists, since replacing it would erase both counts.
-pub fn create(path: Path, counters: Counters) { io.save_new(path, encode(counters)) }
+pub fn create(path: Path, counters: Counters) { io.save_new(path, encode(counters), max_wait) }
 
 // Returns a device whose changes aren't saved.
 pub fn open(path: Path) -> Device { Device(decode(io.read(path))) }
@@ -17,15 +21,19 @@ pub fn open(path: Path) -> Device { Device(decode(io.read(path))) }
 // saves first, it starts again from that command's chip, so `work` must only change the device.
 // If `work` fails, nothing is saved.
 pub fn change<T: Owned, E>(path: Path, work: fn(edit Device) -> T fails E) -> T {
+  var wait_left = max_wait
   loop {
     snapshot = file_changes.snapshot(path)
     contents = snapshot.bytes else fail io.error(path, :missing)
     var device = Device(decode(contents))
     outcome = work(edit device)
-    snapshot.replace_if_unchanged(
-      path,
-      encode(device.counters),
-    ) catch io.Error { reason: :changed, .. } {
+    updated = encode(device.counters)
+    started = Clock.monotonic()
+    tasks.limit_waits(wait_left, () => snapshot.replace_if_unchanged(path, updated)) catch error {
+      // Only the time limit cancels a save, when it runs out between two of the save's steps.
+      if error.reason == :canceled { fail io.error(path, :busy) }
+      if error.reason != :changed { fail error }
+      wait_left -= Clock.monotonic() - started
       continue
     }
 
