@@ -37,9 +37,9 @@ OwnPower is Flash {
 }
 
 // The simulator, except that an erase of this block leaves it with only these bits set.
-type Worn { block: Block, set: u32 }
+pub data Worn { block: Block, set: u32 }
 
-Worn is Flash {
+pub Worn is Flash {
   forward holding, read, program
 
   fn erase(self, edit chip: Chip, block: Block, power: Power) {

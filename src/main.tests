@@ -2,6 +2,7 @@
 import sim
 import server/scenarios { CommandResult, check_all_or_nothing, check_concurrent }
 import server/scenarios { read_file, remove_file, run_command, start_command, write_file }
+import ./device { Worn }
 
 // Runs a test's commands on a machine where the file "chip" is a new chip with two tries a slot.
 fn with_chip(scene: fn()) {
@@ -43,6 +44,25 @@ test "an update that fails to boot falls back to the old slot" with scenarios {
     expect run_command("chip status") == printed("active=b next=a a=1 b=0")
     expect run_command("chip activate a") == printed("2")
     expect run_command("chip status") == printed("active=a next=a a=2 b=0")
+  })
+}
+
+// The program, on a chip whose erase of b leaves three bits spent.
+fn main_with_worn_b() -> u8 {
+  with Flash = Worn { block: Slot.b.block, set: 0xffff_fff8 } { main() }
+}
+
+test "on a worn chip, an update of the active slot is refused, but not a reset" with scenarios {
+  // Slot b is active, and used up.
+  saved = `{"tries":3,"blocks":[{"set":4294967295,"cleared":0},{"set":4294967288,"cleared":7}],`
+    + `"switches":{"set":4294967294,"cleared":1}}`
+  scenarios.run(main_with_worn_b, autostart: false, files: [("chip", saved)], () => {
+    expect run_command("chip retire b") == printed("0")
+    expect run_command("chip activate b") == refused(1, "an erase left bits spent")
+    expect run_command("chip replay -", input: "activate b\n")
+      == printed("activate b             an erase left bits spent     a=111 b=000 active=b")
+    expect run_command("chip reset b") == printed("0")
+    expect run_command("chip status") == printed("active=b next=a a=3 b=0")
   })
 }
 
