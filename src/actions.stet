@@ -110,6 +110,8 @@ pub fn Action.perform(self, edit device: Device, power: Power) -> Answer {
     result == :tries_left(0) and device.counters.tries_left(slot) == 0
   }
 
+  claim if succeeds and self is :activate(slot) { device.counters.is_activated(slot) }
+
   // A bit can go weak between actions, so each one reads the blocks that its answer depends on.
   claim match self {
     :attempt(slot) | :tries(slot) | :reset(slot) => is_fresh(device.counters, slot.block)

@@ -32,6 +32,12 @@ spec fn erase_began(slot: Slot) -> Bool {
     or Flash.erase(block: slot.block, power: :cut_after) called
 }
 
+// Whether an erase of the slot's block has had the power to finish.
+spec fn erase_finished(slot: Slot) -> Bool {
+  Flash.erase(block: slot.block, power: :steady) called
+    or Flash.erase(block: slot.block, power: :cut_after) called
+}
+
 // A slot's count only goes down through an erase of its own block.
 pub spec fn only_falls_by_erase(before: Counters, after: Counters) -> Bool {
   every slot: Slot {
@@ -251,10 +257,17 @@ pub fn Device.reset(edit self, slot: Slot, power: Power) -> Bool {
 // the switch, or on the erase that makes room for it.
 pub fn Device.activate(edit self, slot: Slot, power: Power) {
   claim Flash.erase(block: slot.block) called
-  claim if succeeds { power == :steady }
+  claim if succeeds { power == :steady and @counters.is_activated(slot) }
   claim if fails {
     (fails Stop.power_lost and power != :steady)
       or (fails Stop.erase_failed and not flash.lost_no_bit())
+  }
+
+  // An erase that finishes and leaves a bit spent is refused, and the switch block is left alone.
+  claim if erase_finished(slot) and @counters.attempts(slot) > 0 {
+    fails Stop.erase_failed
+      and Flash.program never called
+      and Flash.erase(block: switch_block) never called
   }
 
   claim @counters.blocks[slot.other().block] == (old @counters).blocks[slot.other().block]

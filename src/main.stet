@@ -208,6 +208,13 @@ fn perform(chip: Path, action: Action) -> Text {
     }
   }
 
+  // However worn the chip is, no update is reported unless its slot is saved as ready to boot.
+  claim if succeeds and action is :activate(slot) {
+    any was: Counters, now: Counters {
+      chip_file.has_saved(chip, was, now) and now.is_activated(slot)
+    }
+  }
+
   // The answer and the saved counts are the right ones for what the file held.
   claim if succeeds and action.writes() and flash.lost_no_bit() {
     any was: Counters, now: Counters {

@@ -56,6 +56,11 @@ pub fn Counters.tries_left(self, slot: Slot) -> Count {
 
 pub spec fn Counters.total_left(self) -> Int { @tries_left(:a) + @tries_left(:b) }
 
+// Whether the slot is active, and has all its tries.
+pub spec fn Counters.is_activated(self, slot: Slot) -> Bool {
+  @active() == slot and @tries_left(slot) == @tries
+}
+
 // Whether the other blocks' bits are just as they were.
 pub spec fn Counters.only_differs_at(self, block: Block, earlier: Counters) -> Bool {
   (block == 0 or @blocks[0] == earlier.blocks[0])
