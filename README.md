@@ -51,6 +51,8 @@ $ bootcount chip.json status
 active=b next=b a=3 b=3
 ```
 
+`activate` only exits with 0 if the slot is active and has all its tries. If its erase of the slot finishes and leaves any bit spent, as on a worn chip, it says `an erase left bits spent` and exits with 1, even if the slot is already active. The active slot stays as it was.
+
 The choice is stored in a third erase block of 32 bits, the switch block. Each switch clears one bit. Slot `a` is active if an even number of its bits are cleared or weak, and `b` if an odd number are. So a torn switch counts, and a new chip starts with `a`, as does one that was saved before there was such a block.
 
 Once all 32 bits are spent, `a` is active, and the next switch to `b` erases the block first. If that erase is cut, **`a` stays active**, and `b` has all its tries, so just activate it again. `cut before` leaves the block full, `cut halfway` leaves room for 16 switches, and `cut after` for 32. A chip that tore its erase differently could leave either slot active.
@@ -84,7 +86,7 @@ activate b cut halfway power lost                   a=1?? b=111 active=b
 - Nothing boots when both slots are used up.
 - A slot gets three tries, unless `init` is given another number.
 - A torn erase costs no try. It sets some of the spent bits, and leaves the others weak. A real chip that clears a whole block before erasing it could lose tries there.
-- A reset prints the tries that the chip shows, even if a worn chip's erase gave none back. On such a chip the block never reads as blank, so each reset erases it again, and `activate` refuses to switch to the slot.
+- A reset prints the tries that the chip shows, even if a worn chip's erase gave none back. On such a chip the block never reads as blank, so each reset erases it again.
 - A bit that's lost between a read and its write stops the program.
 - A bit of the switch block that goes weak by itself counts as a switch. The simulator loses none.
 - A boot waits for a replay's save, for 10 seconds at most, but not for its steps.
@@ -110,6 +112,7 @@ Nothing is proved about the C simulator, so the proofs start from what its reads
 - An attempt or a boot asks the chip to clear at most one set bit. Work on one slot never writes to the other's block.
 - A reset erases once at most, and only a block that it has just read with a spent bit. One that skips its erase has read the block as blank, makes no write, and succeeds however it's cut. An `activate` always asks for its slot's erase.
 - The switch block is only written or erased by an `activate`, and only if the slot named isn't active yet and reads as having all its tries. A switch clears one bit, and the block is only erased once all 32 are spent.
+- `activate` only prints an answer once the file has been saved with its slot active, and with all its tries. If its erase of the slot finishes and leaves a bit spent, it's refused, and doesn't write or erase the switch block.
 - `retire` makes at most one write and no erase, and only writes while the other slot reads as having a try. Once that write has begun, or `retire` has succeeded, the slot is used up.
 - A replay performs each step once, in order and with its own cut, and saves the chip that they leave.
 - In a replay, each attempt that isn't `cut before` costs its slot a try, while it has any, unless the script also resets or activates that slot. Each such boot costs the device a try too, unless the script resets or activates either slot.

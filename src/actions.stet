@@ -133,10 +133,10 @@ pub fn Action.perform(self, edit device: Device, power: Power) -> Answer {
   }
 
   // With steady power, it only refuses for want of a try, even if the chip has lost a bit. The one
-  // exception is an activation on a chip whose erase doesn't work.
+  // exception is an activation on a chip whose erase or switch doesn't work.
   claim if fails and (not @writes() or power == :steady) {
     @answer(device.counters, device.counters) is none
-      or (self is :activate(_) and fails Stop.erase_failed)
+      or (self is :activate(slot) and (fails Stop.erase_failed or fails Stop.switch_failed(slot)))
   }
 
   claim if fails and (not @writes() or power == :steady) and flash.lost_no_bit() {

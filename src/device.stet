@@ -4,7 +4,13 @@ import ./flash { Block, Chip, Flash, NeedsErase, Power, PowerLost, Reading }
 import ./slots { Counters, Slot, active_slot, switch_block }
 
 // Why a step didn't happen, or didn't finish.
-pub type Stop = used_up(Slot) | nothing_to_boot | only_slot_left(Slot) | erase_failed | power_lost
+pub type Stop =
+  | used_up(Slot)
+  | nothing_to_boot
+  | only_slot_left(Slot)
+  | erase_failed
+  | switch_failed(Slot)
+  | power_lost
 
 pub Stop is Shown {
   fn text(self) -> LogLine {
@@ -13,6 +19,7 @@ pub Stop is Shown {
       :nothing_to_boot => "neither slot has tries left"
       :only_slot_left(slot) => "only slot {slot.name} has tries left"
       :erase_failed => "an erase left bits spent"
+      :switch_failed(slot) => "slot {slot.name} didn't become active"
       :power_lost => "power lost"
     }
   }
@@ -260,7 +267,7 @@ pub fn Device.activate(edit self, slot: Slot, power: Power) {
   claim if succeeds { power == :steady and @counters.is_activated(slot) }
   claim if fails {
     (fails Stop.power_lost and power != :steady)
-      or (fails Stop.erase_failed and not flash.lost_no_bit())
+      or ((fails Stop.erase_failed or fails Stop.switch_failed(slot)) and not flash.lost_no_bit())
   }
 
   // An erase that finishes and leaves a bit spent is refused, and the switch block is left alone.
@@ -285,10 +292,15 @@ pub fn Device.activate(edit self, slot: Slot, power: Power) {
   }
 
   @read(switch_block)
-  if @counters.active() == slot { return @erase_slot(slot, power) }
+  is_active = @counters.active() == slot
+  @erase_slot(slot, if is_active { power } else { :steady }) catch Stop.power_lost {
+    // An erase that's cut after has finished, so a bit that's still spent is the chip's fault.
+    has_failed = power == :cut_after and @counters.attempts(slot) > 0
+    fail if has_failed { Stop.erase_failed } else { Stop.power_lost }
+  }
 
-  @erase_slot(slot, :steady)
   if @counters.attempts(slot) > 0 { fail Stop.erase_failed }
+  if is_active { return }
 
   if @counters.reading(switch_block).set == 0 {
     @erase(switch_block, power)
@@ -299,6 +311,9 @@ pub fn Device.activate(edit self, slot: Slot, power: Power) {
   }
 
   @spend(switch_block, power)
+
+  // A second bit that goes weak during the write switches back again.
+  if @counters.active() != slot { fail Stop.switch_failed(slot) }
 }
 
 // Uses a slot up in one write, so that a half-written image can't boot.

@@ -23,6 +23,17 @@ Unwritten is Flash {
   }
 }
 
+// The simulator, except that its erases do nothing.
+type Unerased {}
+
+Unerased is Flash {
+  forward holding, read, program
+
+  fn erase(self, edit _chip: Chip, _block: Block, power: Power) {
+    if power != :steady { fail PowerLost {} }
+  }
+}
+
 // The simulator, except that every write gets this power and not the one that it was given.
 type OwnPower { power: Power }
 
@@ -47,6 +58,17 @@ pub Worn is Flash {
     if block == @block {
       chip.program(block, @set, :steady) catch _ {}
     }
+  }
+}
+
+// The simulator, except that each write also clears the highest bit of its block.
+type Leaky {}
+
+Leaky is Flash {
+  forward holding, read, erase
+
+  fn program(self, edit chip: Chip, block: Block, word: u32, power: Power) {
+    chip.program(block, word & 0x7fff_ffff, power)
   }
 }
 
@@ -200,6 +222,29 @@ test "a slot that its erase leaves short of tries isn't made active" {
   var device = Device(Counters.erased(3))
   with Flash = Worn { block: Slot.b.block, set: 0xffff_fffe } {
     expect device.activate(:b, each(Power.all)) fails Stop.erase_failed
+  }
+
+  expect device.counters.active() == :a
+}
+
+test "the active slot is refused too, once its erase has finished and left any bit spent" {
+  bit = u32(1) << each(0, 31)
+  (power, stop) = each<(Power, Stop)>(
+    (:steady, :erase_failed),
+    (:cut_before, :power_lost),
+    (:cut_halfway, :power_lost),
+    (:cut_after, :erase_failed),
+  )
+  var device = Device(Counters.erased(3))
+  device.damage(Slot.a.block, Reading { set: ~bit, cleared: each(0, bit) })
+  with Flash = Unerased {} { expect device.activate(:a, power) fails stop }
+  expect device.counters.active() == :a and device.left() == (2, 3)
+}
+
+test "a switch that a second spent bit undoes is refused" {
+  var device = Device(Counters.erased(3))
+  with Flash = Leaky {} {
+    expect device.activate(:b, :steady) fails Stop.switch_failed(:b)
   }
 
   expect device.counters.active() == :a
