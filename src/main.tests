@@ -1,7 +1,8 @@
 // These tests run the real main, with the real C simulator, on a simulated machine.
 import sim
 import server/scenarios { CommandResult, check_all_or_nothing, check_concurrent }
-import server/scenarios { read_file, remove_file, run_command, start_command, write_file }
+import server/scenarios { read_file, remove_file, run_command, set_disk_fault }
+import server/scenarios { start_command, write_file }
 import ./device { Worn }
 
 // Runs a test's commands on a machine where the file "chip" is a new chip with two tries a slot.
@@ -561,5 +562,19 @@ test "wherever a command stalls, another ends in ten seconds, and busy is harmle
     expect_busy_is_harmless(outcome, before, after)
     expect_busy_is_harmless(resumed, after, read_file(file))
     expect not resumed.stderr.contains("it was stopped")  // Running out of time is being busy.
+  })
+}
+
+test "a save that fails at its last sync says that the chip may have changed" with scenarios {
+  (file, command, status) = each<(Str, Str, Str)>(
+    ("chip", "activate b", "active=b next=b a=2 b=2"),
+    ("new", "init", "active=a next=a a=3 b=3"),
+  )
+  with_chip(() => {
+    set_disk_fault(:error_after(1))
+    expect run_command("{file} {command}")
+      == refused(2, "\"{file}\": the system reported an error, and the chip may have changed")
+    set_disk_fault(:ok)
+    expect run_command("{file} status") == printed(status)
   })
 }
