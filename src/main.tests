@@ -1,7 +1,7 @@
 // These tests run the real main, with the real C simulator, on a simulated machine.
 import sim
 import server/scenarios { CommandResult, check_all_or_nothing, check_concurrent }
-import server/scenarios { read_file, remove_file, run_command, set_disk_fault }
+import server/scenarios { main_host, read_file, remove_file, run_command, set_disk_fault }
 import server/scenarios { start_command, write_file }
 import ./device { Worn }
 
@@ -576,5 +576,64 @@ test "a save that fails at its last sync says that the chip may have changed" wi
       == refused(2, "\"{file}\": the system reported an error, and the chip may have changed")
     set_disk_fault(:ok)
     expect run_command("{file} status") == printed(status)
+  })
+}
+
+// Runs a command with one of its file calls failing, or returns none if it makes too few.
+fn run_with_failing_call(call: Int, arguments: Str) -> CommandResult? {
+  main_host().edit_disk(disk => { disk.failing_calls = [call] })
+  outcome = run_command(arguments)
+  unused = main_host().edit_disk(disk => replace(edit disk.failing_calls, []))
+  if unused.is_empty() { outcome } else { none }
+}
+
+fn warns(outcome: CommandResult) -> Bool { outcome.stderr.contains("the chip may have changed") }
+
+const most_calls = 60
+
+test "whichever file call fails, the file is as it was unless the command warns" with scenarios {
+  set_time_limit(120s)
+  command = each("chip boot", "chip activate b", "chip replay script", "new init")
+  call = each(0..=most_calls)
+  with_chip(() => {
+    write_file("script", "boot cut halfway\n")
+    (file, _) = command.cut(' ')
+    was = read_file(file)
+    outcome = run_with_failing_call(call, command) else return
+    expect call < most_calls  // So no call was left out.
+    if outcome.exit_code == 0 { return }
+
+    expect outcome.exit_code == 2 and outcome.stdout == ""
+    expect_busy_is_harmless(outcome, was, read_file(file))
+    expect warns(outcome) or read_file(file) == was
+    scenarios.power_loss()
+    expect warns(outcome) or read_file(file) == was
+  })
+}
+
+test "a command that has nothing to save never warns, whichever file call fails" with scenarios {
+  command = each(
+    "chip init",
+    "chip attempt c",
+    "chip replay mistaken",
+    "chip replay missing",
+    "chip status",
+    "missing boot",
+    "damaged boot",
+  )
+  with_chip(() => {
+    write_file("mistaken", "boot\nboot sideways\n")
+    write_file("damaged", "boot\n")
+    expect not warns(run_command(command))
+    for call in 0..Int.max_value() {
+      expect not warns(run_with_failing_call(call, command) else break)
+    }
+  })
+}
+
+test "a full disk fails even a reset with nothing to erase, with no warning" with scenarios {
+  with_chip(() => {
+    set_disk_fault(:full)
+    expect run_command("chip reset a") == refused(2, "\"chip\": the disk is full")
   })
 }
