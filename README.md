@@ -34,6 +34,8 @@ It exits with 1 if there's no try left to spend or to pick, or if `retire` or `a
 ## When a save can't finish
 Commands take turns to save the chip. One that has waited 10 seconds for its turn gives up: it prints no answer, changes nothing, says `busy` and exits with 2. A disk that's this slow may have the same effect. The time that a replay spends on its steps doesn't count, and `tries`, `pick` and `status` never wait for a turn.
 
+A save that fails also prints no answer, and exits with 2. Unless the chip's file is certainly as it was, the message says `the chip may have changed`, for `init` too. Then run `status` to see what the file holds. A busy chip, a mistake in the command or script, a missing or damaged chip, or `init` on an existing file never says that.
+
 ## When a reset erases
 `reset` reads the slot's block, and erases it only if one of its 32 bits is cleared or weak. A blank block, as on a new chip or just after a reset, is left alone, whether or not its slot is active. So a health check can run `reset` as often as it likes, and only the first after a boot wears the chip. Either way it prints the tries left, and exits with 0.
 
@@ -134,6 +136,7 @@ Nothing is proved about the C simulator, so the proofs start from what its reads
 - What a command line or a script's text means, what a replay's report says, the error messages, and when a command exits with 2.
 - That the file keeps the counts and the active slot when commands race, are killed or lose power. The proofs stop at the call that replaces the file if it hasn't changed.
 - That a command gives up after waiting 10 seconds, and that one which says `busy` has changed nothing.
+- That a command whose save fails has left the file as it was, unless it says that the chip may have changed.
 
 **Neither proved nor tested:** that a single command does nothing to the chip but its one action. The rules on which writes and erases an action makes are proved for the action itself, and for each step of a replay. So if a slip made the `reset` command erase a blank block, but print and save the same, no claim or test would notice.
 

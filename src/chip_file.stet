@@ -8,11 +8,19 @@ import ./slots { Counters }
 
 pub data NotAChip { reason: json.Error }
 
+// A save that failed, but may have put its file in place first. After any other failure, the file
+// is as it was.
+pub data UncertainSave { error: io.Error }
+
 // How long a command may wait for its turn to save, in all. After that, it fails with :busy.
 const max_wait = 10s
 
 // Fails if the file exists, since replacing it would erase both counts.
-pub fn create(path: Path, counters: Counters) { io.save_new(path, encode(counters), max_wait) }
+pub fn create(path: Path, counters: Counters) {
+  // The save looks too, but a disk error there would pass for one that may have changed the file.
+  if io.exists(path) { fail io.error(path, :exists) }
+  io.save_new(path, encode(counters), max_wait) catch error { fail_save(error) }
+}
 
 // Returns a device whose changes aren't saved.
 pub fn open(path: Path) -> Device { Device(decode(io.read(path))) }
@@ -30,14 +38,22 @@ pub fn change<T: Owned, E>(path: Path, work: fn(edit Device) -> T fails E) -> T 
     updated = encode(device.counters)
     started = Clock.monotonic()
     tasks.limit_waits(wait_left, () => snapshot.replace_if_unchanged(path, updated)) catch error {
-      // Only the time limit cancels a save, when it runs out between two of the save's steps.
-      if error.reason == :canceled { fail io.error(path, :busy) }
-      if error.reason != :changed { fail error }
+      if error.reason != :changed { fail_save(error) }
       wait_left -= Clock.monotonic() - started
       continue
     }
 
     return outcome
+  }
+}
+
+fn fail_save(error: io.Error) -> never {
+  match error.reason {
+    // A save reports any failure this way, once its file may have been renamed.
+    :other => fail UncertainSave { error }
+    // Only the time limit cancels a save, when it runs out between two of the save's steps.
+    :canceled => fail io.Error { ..error, reason: :busy }
+    else => fail error
   }
 }
 

@@ -272,6 +272,8 @@ fn main() -> u8 {
     return match e {
       Stop(stop) => io.report(1, "bootcount: {stop}")
       io.Error(error) => io.report(2, "bootcount: {error}")
+      chip_file.UncertainSave(save) =>
+        io.report(2, "bootcount: {save.error}, and the chip may have changed")
       script.InvalidLine(error) =>
         io.report(2, "bootcount: line {error.line_number}: {error.problem.message}")
       chip_file.NotAChip(error) =>

@@ -418,7 +418,7 @@ fn check_race(first: Str, second: Str) {
   // This pauses for longer, so either command may give up, and is then run again. One whose time
   // runs out just as it renames the file can't tell whether that was done.
   restore(file, was)
-  check_concurrent(first, second, busy: ["it's busy", "the system reported an error"])
+  check_concurrent(first, second, busy: ["it's busy", "the chip may have changed"])
 }
 
 fn restore(file: Str, was: Text?) {
