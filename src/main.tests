@@ -396,6 +396,39 @@ test "a script with a mistake changes nothing" with scenarios {
   })
 }
 
+const lone_cr = "a carriage return has to be followed by a line feed"
+
+test "a lone CR is a mistake, and the first line with any mistake is reported" with scenarios {
+  with_chip(() => {
+    for (script, message) in [
+      ("# x\rboot\rboot\r", "line 1: {lone_cr}"),
+      ("boot\r\n\r\nboot # x\rboot\nboot sideways\n", "line 3: {lone_cr}"),
+      ("boot\rcut halfway\n", "line 1: {lone_cr}"),
+      ("boot\nboot\r", "line 2: {lone_cr}"),
+      ("boot\r\r\n", "line 1: {lone_cr}"),
+      ("attempt c\n# x\rboot\n", "line 1: expected slot a or b"),
+    ] {
+      expect run_command("chip replay -", input: script) == refused(2, message)
+    }
+
+    expect run_command("chip status") == printed("active=a next=a a=2 b=2")
+  })
+}
+
+const crlf_report = """
+  boot cut halfway       power lost                   a=?11 b=111
+  boot                   slot a                       a=001 b=111
+  status                 active=a next=a a=1 b=3      a=001 b=111
+  """
+
+test "a script's lines may end in LF or CR LF" with scenarios {
+  script = "# a torn boot\r\n\r\nboot cut halfway # torn\r\nboot\nstatus\r\n"
+  with_chip(() => {
+    expect run_command("new init") == CommandResult {}
+    expect run_command("new replay -", input: script) == printed(crlf_report)
+  })
+}
+
 // Fails unless two commands on one file act as if one ran after the other, wherever the first is
 // paused for the second.
 fn check_race(first: Str, second: Str) {
