@@ -23,6 +23,47 @@ test "a mistake is reported with its line" {
   }
 }
 
+// A line as its author sees it.
+data Line { code: Code, has_comment: Bool, ending: Ending }
+
+type Code = step(Action) | blank | mistake
+
+table Ending | characters: Str {
+  lf         | "\n"
+  cr_lf      | "\r\n"
+  cr         | "\r"
+}
+
+test "however its lines end, a script keeps every step or is refused" (lines: List<Line>) {
+  var script = "", steps = List<Step>()
+  for line in lines {
+    match line.code {
+      :step(action) => {
+        step = Step { action, power: :steady }
+        steps.push(step)
+        script.add(step.line())
+      }
+      :blank => script.add(" ")
+      :mistake => script.add("reboot")
+    }
+
+    if line.has_comment { script.add("# why") }
+    script.add(line.ending.characters)
+  }
+
+  if lines.find_where(line => line.code == :mistake or line.ending == :cr) is some(index) {
+    _ = parse(script) catch error {
+      expect error.line_number == index + 1
+      expect "{error.problem.message}".contains("carriage return") == (lines[index].ending == :cr)
+      return
+    }
+
+    panic("the script wasn't refused")
+  }
+
+  expect parse(script) == steps
+}
+
 // A model with no bits and no chip, which just keeps each slot's tries left as a number. `room` is
 // the switches that can be made before the next erase.
 type Model { tries: Int, left: Map<Slot, Int>, active: Slot = :a, room: Int = 32 }
