@@ -26,7 +26,8 @@
 - `init` never replaces a file, so a chip's number of tries is fixed.
 - A write that's cut halfway finishes the lower half of the bits that it had to change, rounded down, and leaves the others weak.
 - A weak bit stays weak until a write changes it. The slot's next attempt clears it fully, at no extra cost.
-- A replay goes on after a power cut or a refusal, and exits with 0. A script with a mistake on any line runs no step.
+- A replay goes on after a power cut or a refusal, and exits with 0.
+- A script's line that has a lone CR and another mistake is reported for the CR.
 - A disk error early in a save can't be told from a late one, so it also says `the chip may have changed`. So can a save whose 10 seconds run out just as it renames the file. A full or read-only disk, or denied access, is known to have changed nothing.
 - A command's 10 seconds of waiting are added up over all its tries to save. The time that its own save takes counts too, so a command that's held up there may say `busy` when it goes on.
 - A save replaces the chip's file, so a hard link to it keeps the old counts. A symbolic link is followed.

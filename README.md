@@ -84,6 +84,8 @@ tries a                1 try left                   a=1?? b=011
 activate b cut halfway power lost                   a=1?? b=111 active=b
 ```
 
+Lines end in LF or CR LF. Any other carriage return is a mistake, even in a comment or at the very end. A script with a mistake runs no step: the replay gives the number of the first line that has one, and exits with 2.
+
 ## Limits
 - Nothing boots when both slots are used up.
 - A slot gets three tries, unless `init` is given another number.
@@ -93,7 +95,6 @@ activate b cut halfway power lost                   a=1?? b=111 active=b
 - A bit of the switch block that goes weak by itself counts as a switch. The simulator loses none.
 - A boot waits for a replay's save, for 10 seconds at most, but not for its steps.
 - Commands that keep changing the chip can hold off a replay, since it starts again after each change.
-- A lone CR ends no line of a script, so a `#` hides all that follows, up to the next LF.
 
 ## How sure it is
 Nothing is proved about the C simulator, so the proofs start from what its reads show.

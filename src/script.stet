@@ -12,6 +12,7 @@ pub table Problem | message: LogLine {
   unknown_slot    | "expected slot a or b"
   unknown_cut     | "expected cut before, cut halfway, cut after or the end of the line"
   nothing_to_cut  | "only attempt, boot, reset, activate and retire make a write that can be cut"
+  lone_cr         | "a carriage return has to be followed by a line feed"
 }
 
 pub data InvalidLine { line_number: Int, problem: Problem }
@@ -19,6 +20,11 @@ pub data InvalidLine { line_number: Int, problem: Problem }
 pub fn parse(script: Str) -> List<Step> {
   var steps = List<Step>()
   for index, line in script.lines() {
+    // `lines` has dropped the CR of each CR LF. Any other could let a comment hide the next steps.
+    if line.has('\r') {
+      fail InvalidLine { line_number: index + 1, problem: :lone_cr }
+    }
+
     (code, _) = line.cut('#')
     if code.is_blank() { continue }
     step = parse_step(code.words().list()) catch problem {
