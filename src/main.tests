@@ -306,6 +306,33 @@ test "only the first reset after a boot erases, and each prints the tries left" 
   })
 }
 
+// Runs a command on the chip, and returns the blocks that it wrote, and those that it erased.
+fn wear_of(command: Str) -> (List<Int>, List<Int>) {
+  (writes, erases) = (Flash.program.calls.size, Flash.erase.calls.size)
+  _ = run_command("chip {command}")
+  (
+    Flash.program.calls[writes..].map(call => Int(call.args.block)),
+    Flash.erase.calls[erases..].map(call => Int(call.args.block)),
+  )
+}
+
+test "a single command only makes the writes and erases of its one action" with scenarios {
+  scenarios.run(main, autostart: false, () => {
+    for command in ["init", "reset a", "reset b", "tries a", "pick", "status"] {
+      expect wear_of(command) == ([], [])
+    }
+
+    expect wear_of("boot") == ([0], [])
+    expect wear_of("reset a") == ([], [0])
+    expect wear_of("reset a") == ([], [])
+    expect wear_of("attempt b") == ([1], [])
+    expect wear_of("retire b") == ([1], [])
+    for command in ["retire b", "retire a", "attempt b"] { expect wear_of(command) == ([], []) }
+    expect wear_of("activate b") == ([switch_block], [1])
+    expect wear_of("activate b") == ([], [1])
+  })
+}
+
 const cut_resets = """
   reset a cut before     nothing to erase             a=111 b=111
   reset a cut halfway    nothing to erase             a=111 b=111
