@@ -20,6 +20,7 @@
 12. A reset that skips its erase changes no bit of the chip.
 13. No command waits without end for a stalled one, and one that says `busy` has changed nothing.
 14. `activate` only exits with 0 if the slot named is active and has all its tries.
+15. A single command does nothing to the chip but its one action.
 
 ## Other rules
 - An attempt on a slot that's used up is refused, and writes nothing.

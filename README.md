@@ -117,6 +117,7 @@ Nothing is proved about the C simulator, so the proofs start from what its reads
 - The switch block is only written or erased by an `activate`, and only if the slot named isn't active yet and reads as having all its tries. A switch clears one bit, and the block is only erased once all 32 are spent.
 - `activate` only prints an answer once the file has been saved with its slot active, and with all its tries. If its erase of the slot finishes and leaves a bit spent, it's refused, and doesn't write or erase the switch block.
 - `retire` makes at most one write and no erase, and only writes while the other slot reads as having a try. Once that write has begun, or `retire` has succeeded, the slot is used up.
+- A single command makes no write or erase outside its one action, and `init` makes none. It only starts that action again after a save was dropped because the file had changed. No action writes twice, or erases a block twice.
 - A replay performs each step once, in order and with its own cut, and saves the chip that they leave.
 - In a replay, each attempt that isn't `cut before` costs its slot a try, while it has any, unless the script also resets or activates that slot. Each such boot costs the device a try too, unless the script resets or activates either slot.
 - The chip that `init` saves has the tries that were asked for, none is spent, and `a` is active.
@@ -138,7 +139,5 @@ Nothing is proved about the C simulator, so the proofs start from what its reads
 - That the file keeps the counts and the active slot when commands race, are killed or lose power. The proofs stop at the call that replaces the file if it hasn't changed.
 - That a command gives up after waiting 10 seconds, and that one which says `busy` has changed nothing.
 - That a command whose save fails has left the file as it was, unless it says that the chip may have changed.
-
-**Neither proved nor tested:** that a single command does nothing to the chip but its one action. The rules on which writes and erases an action makes are proved for the action itself, and for each step of a replay. So if a slip made the `reset` command erase a blank block, but print and save the same, no claim or test would notice.
 
 A file that's edited into another valid chip is believed.

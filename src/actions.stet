@@ -286,6 +286,9 @@ pub fn Action.perform(self, edit device: Device, power: Power) -> Answer {
         and switches.set == 0)
   }
 
+  // No block is erased twice.
+  claim before Flash.erase(_, block, _) { Flash.erase(block: block) never called }
+
   // A reset never wears a block that reads as blank, but an activation always erases.
   claim before Flash.erase(_, block, _) {
     if self is :reset(_) {

@@ -33,6 +33,18 @@ claim before file_changes.Snapshot.replace_if_unchanged(_, _, _, _) {
 // There's no other way to change a file that exists.
 claim never uses files except [files.read, io.save_new, file_changes.Snapshot.replace_if_unchanged]
 
+// Nothing but an action writes or erases the chip.
+claim never uses Flash.program except [Action.perform]
+claim never uses Flash.erase except [Action.perform]
+
+// Apart from a replay, a command only performs the action that it names. It does so once, and again
+// only after a save that was dropped because another command had changed the file.
+claim before Action.perform(action, _, power) {
+  last cli.read<Options> returned options
+    and (options.command is :replay(_)
+      or (options.command.action() == action and power == :steady and is_first_or_retry()))
+}
+
 // Counts the boot attempts of firmware slots a and b in a simulated NOR flash chip.
 data Options {
   chip: cli.File,  // the file that holds the chip
@@ -81,6 +93,13 @@ spec fn Command.asks_for(self, action: Action) -> Bool {
 
 spec fn Command.may_switch(self) -> Bool {
   any slot: Slot { @asks_for(:activate(slot)) and may_switch_to(slot) }
+}
+
+// Whether each action so far has been dropped, with its save, because the file had changed.
+spec fn is_first_or_retry() -> Bool {
+  Action.perform.calls.size <= file_changes.Snapshot.replace_if_unchanged.calls.size
+    and file_changes.Snapshot.replace_if_unchanged never returned _
+    and every file_changes.Snapshot.replace_if_unchanged failed error { error.reason == :changed }
 }
 
 // Returns what to print. Any change has been saved by then.
