@@ -249,6 +249,21 @@ test "a cut falls on an activation's switch, or on its erase if the slot is acti
   with_chip(() => { expect_replay(saved, cut_activations) })
 }
 
+const repeated_activations = """
+  activate b             2 tries left                 a=11 b=11 active=b
+  boot                   slot b                       a=11 b=01 active=b
+  boot cut halfway       power lost                   a=11 b=0? active=b
+  retire b               0 tries left                 a=11 b=0? active=b
+  activate b             2 tries left                 a=11 b=11 active=b
+  activate b cut halfway power lost                   a=11 b=11 active=b
+  status                 active=b next=b a=2 b=2      a=11 b=11 active=b
+  """
+
+test "on a sound chip, the active slot can be updated again" with scenarios {
+  saved = `{"tries":2,"blocks":[{"set":4294967295,"cleared":0},{"set":4294967295,"cleared":0}]}`
+  with_chip(() => expect_replay(saved, repeated_activations))
+}
+
 const cut_retirements = """
   retire a cut before    power lost                   a=?111 b=1?11
   retire a cut halfway   power lost                   a=00?? b=1?11
