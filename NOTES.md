@@ -2,8 +2,6 @@
 
 ## Open questions about the spec
 - **Does an erase that's `cut after` count as finished?** It does here, as it does for giving tries back. So if a worn chip leaves a bit of the active slot spent, a replay of `activate b cut after` reports `an erase left bits spent`, and not `power lost`, though a real device would have no power to say so.
-- **Is a block blank if it has weak bits, but no cleared one?** A torn attempt or a torn erase leaves such a block. The ticket skips the erase "when no bit has been cleared", but a weak bit is a spent attempt (rule 1), and a reset has to give it back (rule 7). So `reset` erases that block.
-- **Should `reset` give up on a block that its erase can't make blank?** It doesn't, so on a worn chip each reset erases again, despite rule 11. Such a block looks just like one that has booted since, and neither the chip nor its file records an erase. The simulator's erase always works.
 
 ## Rules that must always hold
 1. A bit that reads as neither cleanly set nor cleanly cleared counts as a spent attempt.
@@ -16,7 +14,7 @@
 8. However the power is cut, only `activate` changes the active slot, only to the slot named, and only once that slot has all its tries back.
 9. `activate` and `retire` never change the other slot's count, or take away the device's last try.
 10. The choice of the active slot is kept in the flash, outside the slots' blocks. There's no limit on switches, and a chip makes at least 16 before each erase that makes room for more.
-11. However many times in a row a slot is reset with the power steady, its block is erased once at most.
+11. However many times in a row a slot is reset with the power steady, its block is erased once at most, unless the chip is so worn that it never reads as blank.
 12. A reset that skips its erase changes no bit of the chip.
 13. No command waits without end for a stalled one, and one that says `busy` has changed nothing.
 14. `activate` only exits with 0 if the slot named is active and has all its tries.
@@ -31,7 +29,6 @@
 - A script's line that has a lone CR and another mistake is reported for the CR.
 - A disk error early in a save can't be told from a late one, so it also says `the chip may have changed`. So can a save whose 10 seconds run out just as it renames the file. A full or read-only disk, or denied access, is known to have changed nothing.
 - A command's 10 seconds of waiting are added up over all its tries to save. The time that its own save takes counts too, so a command that's held up there may say `busy` when it goes on.
-- A save replaces the chip's file, so a hard link to it keeps the old counts. A symbolic link is followed.
 - `activate` is refused if a worn switch block has no bit to clear even after its erase, or if a second bit goes weak during the switch and undoes it. The second says `slot b didn't become active`.
 - A cut applies only to its own line, and does nothing if that line is refused before it writes.
 - Retiring a slot that's already used up, or resetting one that's blank, writes nothing to the chip, but still saves the same chip to its file, in case an earlier save didn't reach the disk.

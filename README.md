@@ -37,7 +37,7 @@ Commands take turns to save the chip. One that has waited 10 seconds for its tur
 A save that fails also prints no answer, and exits with 2. Unless the chip's file is certainly as it was, the message says `the chip may have changed`, for `init` too. Then run `status` to see what the file holds. A busy chip, a mistake in the command or script, a missing or damaged chip, or `init` on an existing file never says that.
 
 ## When a reset erases
-`reset` reads the slot's block, and erases it only if one of its 32 bits is cleared or weak. A blank block, as on a new chip or just after a reset, is left alone, whether or not its slot is active. So a health check can run `reset` as often as it likes, and only the first after a boot wears the chip. Either way it prints the tries left, and exits with 0.
+`reset` reads the slot's block, and erases it only if one of its 32 bits is cleared or weak. A blank block, as on a new chip or just after a reset, is left alone, whether or not its slot is active. So a health check can reset the slot that booted as often as it likes, and only the first after a boot wears the chip. Either way it prints the tries left, and exits with 0.
 
 In a replay's report, a reset that skips its erase says `nothing to erase`. It makes no write, so a cut on its line does nothing.
 
@@ -90,7 +90,10 @@ Lines end in LF or CR LF. Any other carriage return is a mistake, even in a comm
 - Nothing boots when both slots are used up.
 - A slot gets three tries, unless `init` is given another number.
 - A torn erase costs no try. It sets some of the spent bits, and leaves the others weak. A real chip that clears a whole block before erasing it could lose tries there.
-- A reset prints the tries that the chip shows, even if a worn chip's erase gave none back. On such a chip the block never reads as blank, so each reset erases it again.
+- A block with a weak bit isn't blank. On a worn chip that never reads as blank, each reset erases again. A reset prints the tries that the chip shows, even if its erase gave none back.
+- `reset` undoes `retire`, so **a health check must reset only the slot that booted.** Resetting the spare during an update would let a half-written image boot.
+- A reset with nothing to erase still saves the file, and so can fail on a full disk.
+- A save replaces the chip's file, so a hard link to the chip keeps the old counts. A symbolic link is followed.
 - A bit that's lost between a read and its write stops the program.
 - A bit of the switch block that goes weak by itself counts as a switch. The simulator loses none.
 - A boot waits for a replay's save, for 10 seconds at most, but not for its steps.
