@@ -220,15 +220,15 @@ pub fn Action.perform(self, edit device: Device, power: Power) -> Answer {
 
   // Work on one slot leaves the other's bits alone.
   claim if self is :attempt(slot) | :tries(slot) | :reset(slot) {
-    device.counters.only_differs_in(slot, old device.counters)
+    device.counters.only_differs_in_block(slot.block, old device.counters)
   }
 
   claim if self is :activate(slot) {
-    device.counters.blocks[slot.other().block] == (old device.counters).blocks[slot.other().block]
+    device.counters.reading(slot.other().block) == (old device.counters).reading(slot.other().block)
   }
 
   claim every Device.pick(found) returned slot {
-    device.counters.only_differs_in(slot, found.counters)
+    device.counters.only_differs_in_block(slot.block, found.counters)
   }
 
   // An action that doesn't say that it writes, or that finds no slot to boot, only reads the chip.

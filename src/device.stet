@@ -65,8 +65,8 @@ pub spec fn is_all_fresh(counters: Counters) -> Bool {
   is_fresh(counters, switch_block) and every slot: Slot { is_fresh(counters, slot.block) }
 }
 
-// Whether the counters have the same counts, and the same active slot.
-pub spec fn is_unchanged(before: Counters, after: Counters) -> Bool {
+// Whether the counters have the same counts, and the same active slot. Their bits may differ.
+pub spec fn same_counts_and_active(before: Counters, after: Counters) -> Bool {
   after.active() == before.active()
     and every slot: Slot { after.attempts(slot) == before.attempts(slot) }
 }
@@ -88,16 +88,15 @@ pub spec fn active_after(before: Counters, slot: Slot, power: Power) -> Slot {
 
 pub fn Device.new(saved: Counters) -> Device {
   claim before Flash.holding(blocks) {
-    blocks[switch_block] == saved.reading(switch_block)
-      and every slot: Slot { blocks[slot.block] == saved.blocks[slot.block] }
+    every block: Block { blocks[block] == saved.reading(block) }
   }
 
   claim result.counters.tries == saved.tries
   claim every slot: Slot { result.counters.attempts(slot) >= saved.attempts(slot) }
-  claim if flash.lost_no_bit() { is_unchanged(saved, result.counters) }
+  claim if flash.lost_no_bit() { same_counts_and_active(saved, result.counters) }
 
-  chip = Chip.holding([saved.reading(0), saved.reading(1), saved.reading(2)])
-  var device = Device { chip, counters: saved }
+  blocks = [saved.reading(Slot.a.block), saved.reading(Slot.b.block), saved.reading(switch_block)]
+  var device = Device { chip: Chip.holding(blocks), counters: saved }
   device.read_all()
   device
 }
@@ -105,7 +104,7 @@ pub fn Device.new(saved: Counters) -> Device {
 pub fn Device.read_all(edit self) {
   claim is_all_fresh(@counters)
   claim no_count_falls(old @counters, @counters)
-  claim if flash.lost_no_bit() { is_unchanged(old @counters, @counters) }
+  claim if flash.lost_no_bit() { same_counts_and_active(old @counters, @counters) }
 
   @read(Slot.a.block)
   @read(Slot.b.block)
@@ -114,9 +113,9 @@ pub fn Device.read_all(edit self) {
 
 pub fn Device.tries_left(edit self, slot: Slot) -> Count {
   claim is_fresh(@counters, slot.block) and result == @counters.tries_left(slot)
-  claim @counters.only_differs_in(slot, old @counters)
+  claim @counters.only_differs_in_block(slot.block, old @counters)
   claim no_count_falls(old @counters, @counters)
-  claim if flash.lost_no_bit() { is_unchanged(old @counters, @counters) }
+  claim if flash.lost_no_bit() { same_counts_and_active(old @counters, @counters) }
 
   @read(slot.block)
   @counters.tries_left(slot)
@@ -132,7 +131,7 @@ pub fn Device.pick(edit self) -> Slot {
     fails Stop.nothing_to_boot
   }
 
-  claim if flash.lost_no_bit() { is_unchanged(old @counters, @counters) }
+  claim if flash.lost_no_bit() { same_counts_and_active(old @counters, @counters) }
 
   @read_all()
   @counters.pick() else fail Stop.nothing_to_boot
@@ -161,7 +160,7 @@ pub fn Device.attempt(edit self, slot: Slot, power: Power) {
     @counters.attempts(slot) == (old @counters).attempts(slot) + cost
   }
 
-  claim @counters.only_differs_in(slot, old @counters)
+  claim @counters.only_differs_in_block(slot.block, old @counters)
   claim no_count_falls(old @counters, @counters)
   claim is_fresh(@counters, slot.block)
 
@@ -223,7 +222,7 @@ pub fn Device.boot(edit self, power: Power) -> Slot {
 pub fn Device.reset(edit self, slot: Slot, power: Power) -> Bool {
   claim if power == :steady or Flash.erase never called { succeeds } else { fails Stop.power_lost }
   claim if succeeds { result == (Flash.erase called) }
-  claim @counters.only_differs_in(slot, old @counters)
+  claim @counters.only_differs_in_block(slot.block, old @counters)
   claim is_fresh(@counters, slot.block)
   claim Flash.program never called
 
@@ -236,7 +235,8 @@ pub fn Device.reset(edit self, slot: Slot, power: Power) -> Bool {
   }
 
   claim if Flash.erase never called {
-    @counters.attempts(slot) == 0 and @counters.blocks == (old @counters).blocks
+    @counters.attempts(slot) == 0
+      and @counters.reading(slot.block) == (old @counters).reading(slot.block)
   }
 
   claim if flash.lost_no_bit() { (Flash.erase called) == ((old @counters).attempts(slot) > 0) }
@@ -251,7 +251,9 @@ pub fn Device.reset(edit self, slot: Slot, power: Power) -> Bool {
   }
 
   claim if power == :cut_before { @counters.attempts(slot) >= (old @counters).attempts(slot) }
-  claim if power == :cut_before and flash.lost_no_bit() { is_unchanged(old @counters, @counters) }
+  claim if power == :cut_before and flash.lost_no_bit() {
+    same_counts_and_active(old @counters, @counters)
+  }
 
   // A block with a weak bit isn't blank, since that's a spent attempt too.
   @read(slot.block)
@@ -277,7 +279,7 @@ pub fn Device.activate(edit self, slot: Slot, power: Power) {
       and Flash.erase(block: switch_block) never called
   }
 
-  claim @counters.blocks[slot.other().block] == (old @counters).blocks[slot.other().block]
+  claim @counters.reading(slot.other().block) == (old @counters).reading(slot.other().block)
   claim @counters.attempts(slot.other()) == (old @counters).attempts(slot.other())
   claim is_fresh(@counters, slot.block) and is_fresh(@counters, switch_block)
   claim if flash.lost_no_bit() {
@@ -373,7 +375,7 @@ pub fn Device.retire(edit self, slot: Slot, power: Power) {
 fn Device.erase_slot(edit self, slot: Slot, power: Power) {
   claim before Flash.erase(_, block, _) { block == slot.block }
   claim if power == :steady { succeeds } else { fails Stop.power_lost }
-  claim @counters.only_differs_in(slot, old @counters)
+  claim @counters.only_differs_in_block(slot.block, old @counters)
   claim is_fresh(@counters, slot.block)
   claim Flash.program never called
 
@@ -384,7 +386,9 @@ fn Device.erase_slot(edit self, slot: Slot, power: Power) {
   }
 
   claim if power == :cut_before { @counters.attempts(slot) >= (old @counters).attempts(slot) }
-  claim if power == :cut_before and flash.lost_no_bit() { is_unchanged(old @counters, @counters) }
+  claim if power == :cut_before and flash.lost_no_bit() {
+    same_counts_and_active(old @counters, @counters)
+  }
 
   @erase(slot.block, power)
 }
@@ -395,7 +399,7 @@ fn Device.spend(edit self, block: Block, power: Power) {
 }
 
 fn Device.program(edit self, block: Block, word: u32, power: Power) {
-  claim @counters.only_differs_at(block, old @counters)
+  claim @counters.only_differs_in_block(block, old @counters)
   claim if word.count_ones() <= (old @counters).reading(block).set.count_ones() {
     no_count_falls(old @counters, @counters)
   }
@@ -423,7 +427,7 @@ fn Device.program(edit self, block: Block, word: u32, power: Power) {
 }
 
 fn Device.erase(edit self, block: Block, power: Power) {
-  claim @counters.only_differs_at(block, old @counters)
+  claim @counters.only_differs_in_block(block, old @counters)
 
   @chip.erase(block, power) catch PowerLost {} {
     if power == :cut_before { @read(block) } else { @read_expecting(block, spent: 0) }
@@ -435,7 +439,7 @@ fn Device.erase(edit self, block: Block, power: Power) {
 
 // Reads a block that hasn't been erased since it was last read.
 fn Device.read(edit self, block: Block) {
-  claim @counters.only_differs_at(block, old @counters)
+  claim @counters.only_differs_in_block(block, old @counters)
   claim no_count_falls(old @counters, @counters)
 
   spec earlier = @counters.reading(block)
@@ -452,7 +456,7 @@ fn Device.read_back(edit self, block: Block, word: u32) {
 }
 
 fn Device.read_expecting(edit self, block: Block, spent: u32) {
-  claim @counters.only_differs_at(block, old @counters) and is_fresh(@counters, block)
+  claim @counters.only_differs_in_block(block, old @counters) and is_fresh(@counters, block)
 
   @counters.record(block, @chip.read(block, spent))
 }

@@ -1,4 +1,5 @@
 // These tests drive the real C simulator.
+import arrays
 import sim
 import tasks
 import ./actions { Action }
@@ -7,7 +8,8 @@ fn Device.left(self) -> (Int, Int) { (@counters.tries_left(:a), @counters.tries_
 
 // Changes a block behind the device's back.
 fn Device.damage(edit self, block: Block, reading: Reading) {
-  var blocks = [@chip.read(0, 0), @chip.read(1, 0), @chip.read(2, 0)]
+  var blocks =
+    arrays.map([Slot.a.block, Slot.b.block, switch_block], held => @chip.read(held, spent: 0))
   blocks[block] = reading
   @chip = Chip.holding(blocks)
 }

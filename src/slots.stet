@@ -22,6 +22,8 @@ pub fn active_slot(switches: Reading) -> Slot {
   if counter.attempts(switches) % 2 == 0 { :a } else { :b }
 }
 
+// This is the layout of the saved file, which keeps the switch block apart. Reach a block through
+// `reading` and `record`, which hide that.
 pub data Counters {
   tries: Tries,
   blocks: [Reading; 2],       // The slots' blocks.
@@ -33,6 +35,11 @@ pub Counters is Json { is_saved = true }
 pub fn Counters.erased(tries: Tries) -> Counters { Counters { tries, blocks: [flash.erased; 2] } }
 
 pub fn Counters.reading(self, block: Block) -> Reading {
+  // The other claims see blocks through this function, so this one ties it to the file.
+  claim every slot: Slot {
+    if block == slot.block { result == @blocks[slot.block] }
+  }
+
   if block == switch_block { @switches else flash.erased } else { @blocks[block] }
 }
 
@@ -46,12 +53,12 @@ pub fn Counters.record(edit self, block: Block, reading: Reading) {
 
 pub fn Counters.active(self) -> Slot { active_slot(@reading(switch_block)) }
 
-pub fn Counters.attempts(self, slot: Slot) -> Count { counter.attempts(@blocks[slot.block]) }
+pub fn Counters.attempts(self, slot: Slot) -> Count { counter.attempts(@reading(slot.block)) }
 
 pub fn Counters.tries_left(self, slot: Slot) -> Count {
   claim result == max(@tries - @attempts(slot), 0)
 
-  counter.tries_left(@blocks[slot.block], @tries)
+  counter.tries_left(@reading(slot.block), @tries)
 }
 
 pub spec fn Counters.total_left(self) -> Int { @tries_left(:a) + @tries_left(:b) }
@@ -61,21 +68,17 @@ pub spec fn Counters.is_activated(self, slot: Slot) -> Bool {
   @active() == slot and @tries_left(slot) == @tries
 }
 
-// Whether the other blocks' bits are just as they were.
-pub spec fn Counters.only_differs_at(self, block: Block, earlier: Counters) -> Bool {
-  (block == 0 or @blocks[0] == earlier.blocks[0])
-    and (block == 1 or @blocks[1] == earlier.blocks[1])
-    and (block == switch_block or @switches == earlier.switches)
-}
-
-pub spec fn Counters.only_differs_in(self, slot: Slot, earlier: Counters) -> Bool {
-  @only_differs_at(slot.block, earlier)
+// Whether the other blocks are just as they were, down to whether the file has `switches`.
+pub spec fn Counters.only_differs_in_block(self, block: Block, earlier: Counters) -> Bool {
+  (block == switch_block or @switches == earlier.switches) and every slot: Slot {
+    block == slot.block or @reading(slot.block) == earlier.reading(slot.block)
+  }
 }
 
 // Draws a slot's bits from the lowest, with ? for a weak one. It shows one bit for each try, and
 // more if a higher bit is spent.
 pub fn Counters.bits(self, slot: Slot) -> Text {
-  Reading { set, cleared } = @blocks[slot.block]
+  Reading { set, cleared } = @reading(slot.block)
   var picture = ""
   for bit in 0..max(@tries, flash.block_bits - (~set).leading_zeros()) {
     mask = u32(1) << bit

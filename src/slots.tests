@@ -30,14 +30,14 @@ test "each spent bit of the switch block changes the active slot, even a weak on
 }
 
 test "a slot whose last try was torn is used up" {
-  var counters = with_spent(a: 0b11, b: 0)
-  counters.blocks[0].cleared = 0b01
+  var counters = Counters.erased(2)
+  counters.record(Slot.a.block, Reading { set: ~0b11, cleared: 0b01 })
   expect counters.pick() == :b
 }
 
 test "the picture has a bit for each try, and hides no spent bit" {
-  var counters = with_spent(a: 0, b: 0b1001)
-  counters.blocks[1].cleared = 0b0001
+  var counters = Counters.erased(2)
+  counters.record(Slot.b.block, Reading { set: ~0b1001, cleared: 0b0001 })
   expect counters.bits(:a) == "11" and counters.bits(:b) == "011?"
   expect with_spent(a: 0x8000_0000, b: 0).bits(:a) == "1".repeat(31) + "0"
 }
