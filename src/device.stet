@@ -294,25 +294,32 @@ pub fn Device.activate(edit self, slot: Slot, power: Power) {
   }
 
   @read(switch_block)
-  is_active = @counters.active() == slot
-  @erase_slot(slot, if is_active { power } else { :steady }) catch Stop.power_lost {
-    // An erase that's cut after has finished, so a bit that's still spent is the chip's fault.
-    has_failed = power == :cut_after and @counters.attempts(slot) > 0
-    fail if has_failed { Stop.erase_failed } else { Stop.power_lost }
+  if @counters.active() == slot {
+    @erase_and_verify(slot, power)
+  } else {
+    @erase_and_verify(slot, :steady)
+    @switch_to(slot, power)
   }
+}
 
-  if @counters.attempts(slot) > 0 { fail Stop.erase_failed }
-  if is_active { return }
+// Erases a slot's block, and only succeeds if that leaves it blank.
+fn Device.erase_and_verify(edit self, slot: Slot, power: Power) {
+  // The erase is judged before a cut is reported, since one that's cut after has finished.
+  @erase_slot(slot, power) catch Stop.power_lost {}
+  has_finished = power is :steady | :cut_after
+  if has_finished and @counters.attempts(slot) > 0 { fail Stop.erase_failed }
+  if power != :steady { fail Stop.power_lost }
+}
 
-  if @counters.reading(switch_block).set == 0 {
+// Switches to the slot that isn't active, and only succeeds if it then is.
+fn Device.switch_to(edit self, slot: Slot, power: Power) {
+  if not @counters.has_room_to_switch() {
     @erase(switch_block, power)
-
-    // Any bits that a worn block keeps spent still count as switches.
-    if @counters.active() == slot { return }
-    if @counters.reading(switch_block).set == 0 { fail Stop.erase_failed }
+    if not @counters.has_room_to_switch() { fail Stop.erase_failed }
   }
 
-  @spend(switch_block, power)
+  // Any bits that a worn block kept spent count as switches, so its erase may have made this one.
+  if @counters.active() != slot { @spend(switch_block, power) }
 
   // A second bit that goes weak during the write switches back again.
   if @counters.active() != slot { fail Stop.switch_failed(slot) }

@@ -53,6 +53,8 @@ pub fn Counters.record(edit self, block: Block, reading: Reading) {
 
 pub fn Counters.active(self) -> Slot { active_slot(@reading(switch_block)) }
 
+pub fn Counters.has_room_to_switch(self) -> Bool { @reading(switch_block).set != 0 }
+
 pub fn Counters.attempts(self, slot: Slot) -> Count { counter.attempts(@reading(slot.block)) }
 
 pub fn Counters.tries_left(self, slot: Slot) -> Count {
