@@ -139,12 +139,22 @@ pub fn Device.pick(edit self) -> Slot {
 
 // Records one attempt. The slot may only boot if this succeeds.
 pub fn Device.attempt(edit self, slot: Slot, power: Power) {
-  claim if succeeds { (old @counters).attempts(slot) < @counters.tries }
-  claim if succeeds { @counters.attempts(slot) > (old @counters).attempts(slot) }
+  spec was = old @counters
+
+  // It only succeeds if the slot had a try, and its write wasn't cut.
+  claim if succeeds { was.attempts(slot) < @counters.tries and power == :steady }
+
+  // Nothing but a cut refuses a slot that has a try.
+  claim if fails {
+    (fails Stop.power_lost and power != :steady and Flash.program failed PowerLost {})
+      or (fails Stop.used_up(slot)
+        and @counters.tries_left(slot) == 0
+        and Flash.program never called)
+  }
 
   // An attempt is spent once its write has begun, even if the power fails and tears the bit.
-  claim if power != :cut_before and (old @counters).tries_left(slot) > 0 {
-    @counters.attempts(slot) > (old @counters).attempts(slot)
+  claim if power != :cut_before and was.tries_left(slot) > 0 {
+    @counters.attempts(slot) > was.attempts(slot)
   }
 
   // It costs no more than one try, and none if it's refused or cut before its write.
@@ -156,23 +166,13 @@ pub fn Device.attempt(edit self, slot: Slot, power: Power) {
   }
 
   claim if flash.lost_no_bit() {
-    cost = Int(power != :cut_before and (old @counters).tries_left(slot) > 0)
-    @counters.attempts(slot) == (old @counters).attempts(slot) + cost
+    cost = Int(power != :cut_before and was.tries_left(slot) > 0)
+    @counters.attempts(slot) == was.attempts(slot) + cost
   }
 
-  claim @counters.only_differs_in_block(slot.block, old @counters)
-  claim no_count_falls(old @counters, @counters)
-  claim is_fresh(@counters, slot.block)
-
-  // A write that was cut never lets the slot boot, and nothing else refuses a slot that has a try.
-  claim if succeeds { power == :steady }
-  claim if fails {
-    (fails Stop.power_lost and power != :steady and Flash.program failed PowerLost {})
-      or (fails Stop.used_up(slot)
-        and @counters.tries_left(slot) == 0
-        and Flash.program never called)
-  }
-
+  // It reads its slot's block, leaves the others alone, and gives no try back.
+  claim is_fresh(@counters, slot.block) and @counters.only_differs_in_block(slot.block, was)
+  claim no_count_falls(was, @counters)
   claim Flash.erase never called
 
   @read(slot.block)
@@ -182,35 +182,39 @@ pub fn Device.attempt(edit self, slot: Slot, power: Power) {
 
 // Picks a slot and records its attempt, as a bootloader does before it jumps there.
 pub fn Device.boot(edit self, power: Power) -> Slot {
+  spec was = old @counters
+
+  // The slot that boots is the one that was picked. It had a try, and has paid for it.
   claim if succeeds { last Device.pick returned slot and slot == result }
+  claim if succeeds { was.attempts(result) < @counters.tries }
+  claim if succeeds { @counters.attempts(result) > was.attempts(result) }
+
+  // With steady power, it's only refused if there's no slot to pick.
   claim if fails and power == :steady { fails Stop.nothing_to_boot and @counters.pick() is none }
-  claim if succeeds {
-    @counters.attempts(result) > (old @counters).attempts(result)
+  claim if fails and power == :steady and flash.lost_no_bit() { was.pick() is none }
+
+  // Once its write has begun, it costs the device a try, and the active slot pays if it can. On a
+  // chip that loses no bit, that's all that it costs.
+  claim if power != :cut_before and was.total_left() > 0 {
+    @counters.total_left() < was.total_left()
   }
 
-  claim if fails and power == :steady and flash.lost_no_bit() { (old @counters).pick() is none }
-  claim if succeeds { (old @counters).attempts(result) < @counters.tries }
-  claim is_all_fresh(@counters)
-  claim no_count_falls(old @counters, @counters)
-  claim if flash.lost_no_bit() { @counters.active() == (old @counters).active() }
-  claim Flash.erase never called
-
-  // Once its write has begun, it costs the device a try, and the active slot pays if it can.
-  claim if power != :cut_before and (old @counters).pick() is some(slot) {
-    @counters.attempts(slot) > (old @counters).attempts(slot)
-      or @counters.active() != (old @counters).active()
-  }
-
-  claim if power != :cut_before and (old @counters).total_left() > 0 {
-    @counters.total_left() < (old @counters).total_left()
+  claim if power != :cut_before and was.pick() is some(slot) {
+    @counters.attempts(slot) > was.attempts(slot) or @counters.active() != was.active()
   }
 
   claim if flash.lost_no_bit() {
     every slot: Slot {
-      cost = Int(power != :cut_before and (old @counters).pick() == slot)
-      @counters.attempts(slot) == (old @counters).attempts(slot) + cost
+      cost = Int(power != :cut_before and was.pick() == slot)
+      @counters.attempts(slot) == was.attempts(slot) + cost
     }
   }
+
+  // It reads every block, gives no try back, and leaves the same slot active.
+  claim is_all_fresh(@counters)
+  claim no_count_falls(was, @counters)
+  claim Flash.erase never called
+  claim if flash.lost_no_bit() { @counters.active() == was.active() }
 
   slot = @pick()
   @spend(slot.block, power)
@@ -220,10 +224,14 @@ pub fn Device.boot(edit self, power: Power) -> Slot {
 // Gives a slot all its tries back, after a good boot. Returns whether that took an erase, which a
 // blank block is spared.
 pub fn Device.reset(edit self, slot: Slot, power: Power) -> Bool {
+  spec was = old @counters
+
+  // It only fails if its erase is cut, and otherwise says whether it made one.
   claim if power == :steady or Flash.erase never called { succeeds } else { fails Stop.power_lost }
   claim if succeeds { result == (Flash.erase called) }
-  claim @counters.only_differs_in_block(slot.block, old @counters)
-  claim is_fresh(@counters, slot.block)
+
+  // It reads its slot's block, leaves the others alone, and makes no write.
+  claim is_fresh(@counters, slot.block) and @counters.only_differs_in_block(slot.block, was)
   claim Flash.program never called
 
   // It erases once if the block shows a spent bit. Otherwise it only reads, and no bit changes.
@@ -235,11 +243,10 @@ pub fn Device.reset(edit self, slot: Slot, power: Power) -> Bool {
   }
 
   claim if Flash.erase never called {
-    @counters.attempts(slot) == 0
-      and @counters.reading(slot.block) == (old @counters).reading(slot.block)
+    @counters.attempts(slot) == 0 and @counters.reading(slot.block) == was.reading(slot.block)
   }
 
-  claim if flash.lost_no_bit() { (Flash.erase called) == ((old @counters).attempts(slot) > 0) }
+  claim if flash.lost_no_bit() { (Flash.erase called) == (was.attempts(slot) > 0) }
 
   // An erase that finishes gives every try back, and one that never began gives none.
   claim if succeeds {
@@ -250,47 +257,50 @@ pub fn Device.reset(edit self, slot: Slot, power: Power) -> Bool {
     @counters.tries_left(slot) == @counters.tries
   }
 
-  claim if power == :cut_before { @counters.attempts(slot) >= (old @counters).attempts(slot) }
-  claim if power == :cut_before and flash.lost_no_bit() {
-    same_counts_and_active(old @counters, @counters)
-  }
+  claim if power == :cut_before { @counters.attempts(slot) >= was.attempts(slot) }
+  claim if power == :cut_before and flash.lost_no_bit() { same_counts_and_active(was, @counters) }
 
   // A block with a weak bit isn't blank, since that's a spent attempt too.
   @read(slot.block)
   if @counters.reading(slot.block) == flash.erased { return false }
-  @erase_slot(slot, power)
+  @erase(slot.block, power)
   true
 }
 
 // Erases a slot's block, and then makes it the active one. If that takes a switch, a cut falls on
 // the switch, or on the erase that makes room for it.
 pub fn Device.activate(edit self, slot: Slot, power: Power) {
-  claim Flash.erase(block: slot.block) called
+  spec was = old @counters
+
+  // It only succeeds with the slot ready to boot, and only fails for a cut or a faulty chip.
   claim if succeeds { power == :steady and @counters.is_activated(slot) }
   claim if fails {
     (fails Stop.power_lost and power != :steady)
       or ((fails Stop.erase_failed or fails Stop.switch_failed(slot)) and not flash.lost_no_bit())
   }
 
-  // An erase that finishes and leaves a bit spent is refused, and the switch block is left alone.
+  // It always erases the slot. If that finishes and leaves a bit spent, it's refused, and the
+  // switch block is left alone.
+  claim Flash.erase(block: slot.block) called
   claim if erase_finished(slot) and @counters.attempts(slot) > 0 {
     fails Stop.erase_failed
       and Flash.program never called
       and Flash.erase(block: switch_block) never called
   }
 
-  claim @counters.reading(slot.other().block) == (old @counters).reading(slot.other().block)
-  claim @counters.attempts(slot.other()) == (old @counters).attempts(slot.other())
+  // It reads the slot's block and the switch block, and leaves the other slot's bits alone.
   claim is_fresh(@counters, slot.block) and is_fresh(@counters, switch_block)
-  claim if flash.lost_no_bit() {
-    @counters.active() == active_after(old @counters, slot, power)
-  }
+  claim @counters.reading(slot.other().block) == was.reading(slot.other().block)
+
+  // It makes one switch at most, which counts once its write has begun.
+  claim Flash.program.calls.size <= 1
+  claim if flash.lost_no_bit() { @counters.active() == active_after(was, slot, power) }
 
   // The slot gets all its tries back, unless it was active and its erase never began. So the device
   // can't lose its last try.
   claim if flash.lost_no_bit() {
-    is_untouched = power == :cut_before and (old @counters).active() == slot
-    @counters.attempts(slot) == if is_untouched { (old @counters).attempts(slot) } else { 0 }
+    is_untouched = power == :cut_before and was.active() == slot
+    @counters.attempts(slot) == if is_untouched { was.attempts(slot) } else { 0 }
   }
 
   @read(switch_block)
@@ -305,7 +315,7 @@ pub fn Device.activate(edit self, slot: Slot, power: Power) {
 // Erases a slot's block, and only succeeds if that leaves it blank.
 fn Device.erase_and_verify(edit self, slot: Slot, power: Power) {
   // The erase is judged before a cut is reported, since one that's cut after has finished.
-  @erase_slot(slot, power) catch Stop.power_lost {}
+  @erase(slot.block, power) catch Stop.power_lost {}
   has_finished = power is :steady | :cut_after
   if has_finished and @counters.attempts(slot) > 0 { fail Stop.erase_failed }
   if power != :steady { fail Stop.power_lost }
@@ -327,10 +337,12 @@ fn Device.switch_to(edit self, slot: Slot, power: Power) {
 
 // Uses a slot up in one write, so that a half-written image can't boot.
 pub fn Device.retire(edit self, slot: Slot, power: Power) {
-  claim if succeeds { @counters.attempts(slot) >= @counters.tries }
+  spec was = old @counters
+
+  // It reads both slots' blocks, leaves the switch block alone, and gives no try back.
   claim every each_slot: Slot { is_fresh(@counters, each_slot.block) }
-  claim no_count_falls(old @counters, @counters)
-  claim @counters.reading(switch_block) == (old @counters).reading(switch_block)
+  claim no_count_falls(was, @counters)
+  claim @counters.reading(switch_block) == was.reading(switch_block)
 
   // It makes at most one write, which spends just the tries that the slot has left. It only does so
   // while the other slot has a try.
@@ -338,13 +350,16 @@ pub fn Device.retire(edit self, slot: Slot, power: Power) {
   claim before Flash.program(_, written, word, _) {
     written == slot.block
       and last Flash.read(block: written) returned reading
-      and counter.attempts(reading) < (old @counters).tries
-      and word.count_ones() == flash.block_bits - (old @counters).tries
+      and counter.attempts(reading) < was.tries
+      and word.count_ones() == flash.block_bits - was.tries
       and last Flash.read(block: slot.other().block) returned other
-      and counter.attempts(other) < (old @counters).tries
+      and counter.attempts(other) < was.tries
   }
 
-  // Once that write has begun, the slot is used up, even if the power fails and tears it.
+  claim if Flash.program called { @counters.attempts(slot.other()) < @counters.tries }
+
+  // It fails just when its write is cut, or when it would take the device's last try.
+  claim if succeeds { power == :steady or Flash.program never called }
   claim if fails {
     (fails Stop.power_lost and power != :steady)
       or (fails Stop.only_slot_left(slot)
@@ -353,22 +368,21 @@ pub fn Device.retire(edit self, slot: Slot, power: Power) {
         and Flash.program never called)
   }
 
+  // The slot is used up once it succeeds or its write has begun, even if the power tears that.
+  claim if succeeds { @counters.attempts(slot) >= @counters.tries }
   claim if fails Stop.power_lost and power != :cut_before {
     @counters.attempts(slot) >= @counters.tries
   }
 
-  claim if succeeds { power == :steady or Flash.program never called }
-  claim if Flash.program called { @counters.attempts(slot.other()) < @counters.tries }
-
   // It costs the slot just the tries that it had, and only if the other has some. It costs the
   // other nothing.
   claim if flash.lost_no_bit() {
-    had = (old @counters).tries_left(slot)
-    is_refused = had > 0 and (old @counters).tries_left(slot.other()) == 0
+    had = was.tries_left(slot)
+    is_refused = had > 0 and was.tries_left(slot.other()) == 0
     cost = if is_refused or power == :cut_before { 0 } else { had }
     (fails Stop.only_slot_left(slot)) == is_refused
-      and @counters.attempts(slot) == (old @counters).attempts(slot) + cost
-      and @counters.attempts(slot.other()) == (old @counters).attempts(slot.other())
+      and @counters.attempts(slot) == was.attempts(slot) + cost
+      and @counters.attempts(slot.other()) == was.attempts(slot.other())
   }
 
   @read(slot.other().block)
@@ -378,35 +392,27 @@ pub fn Device.retire(edit self, slot: Slot, power: Power) {
   @program(slot.block, counter.final_word(@counters.reading(slot.block), @counters.tries), power)
 }
 
-// Erases a slot's block, even if it's blank.
-fn Device.erase_slot(edit self, slot: Slot, power: Power) {
-  claim before Flash.erase(_, block, _) { block == slot.block }
-  claim if power == :steady { succeeds } else { fails Stop.power_lost }
-  claim @counters.only_differs_in_block(slot.block, old @counters)
-  claim is_fresh(@counters, slot.block)
-  claim Flash.program never called
-
-  // An erase that finishes gives every try back, and one that never began gives none.
-  claim if succeeds { Flash.erase(block: slot.block) returned _ }
-  claim if power is :steady | :cut_after and flash.lost_no_bit() {
-    @counters.tries_left(slot) == @counters.tries
-  }
-
-  claim if power == :cut_before { @counters.attempts(slot) >= (old @counters).attempts(slot) }
-  claim if power == :cut_before and flash.lost_no_bit() {
-    same_counts_and_active(old @counters, @counters)
-  }
-
-  @erase(slot.block, power)
-}
+// The helpers below each work on one block. The methods above repeat some of their claims for a
+// slot, but can't do without them: their own proofs are then slow, or aren't found.
 
 // Clears one bit of a block that has just been read, and found to have one set.
 fn Device.spend(edit self, block: Block, power: Power) {
+  claim if flash.lost_no_bit() {
+    counter.attempts(@counters.reading(block))
+      == counter.attempts((old @counters).reading(block)) + Int(power != :cut_before)
+  }
+
   @program(block, counter.next_word(@counters.reading(block)), power)
 }
 
 fn Device.program(edit self, block: Block, word: u32, power: Power) {
-  claim @counters.only_differs_in_block(block, old @counters)
+  claim if power == :steady { succeeds } else { fails Stop.power_lost }
+
+  // It reads this block back, and no other.
+  claim @counters.only_differs_in_block(block, old @counters) and is_fresh(@counters, block)
+  claim every other: Block { other == block or Flash.read(block: other) never called }
+
+  // No try comes back, and each zero of the word is spent once the write has begun.
   claim if word.count_ones() <= (old @counters).reading(block).set.count_ones() {
     no_count_falls(old @counters, @counters)
   }
@@ -434,7 +440,14 @@ fn Device.program(edit self, block: Block, word: u32, power: Power) {
 }
 
 fn Device.erase(edit self, block: Block, power: Power) {
-  claim @counters.only_differs_in_block(block, old @counters)
+  claim if power == :steady { succeeds } else { fails Stop.power_lost }
+  claim @counters.only_differs_in_block(block, old @counters) and is_fresh(@counters, block)
+
+  // On a chip that loses no bit, an erase that begins leaves none spent.
+  claim if flash.lost_no_bit() {
+    counter.attempts(@counters.reading(block))
+      == if power == :cut_before { counter.attempts((old @counters).reading(block)) } else { 0 }
+  }
 
   @chip.erase(block, power) catch PowerLost {} {
     if power == :cut_before { @read(block) } else { @read_expecting(block, spent: 0) }
