@@ -152,6 +152,8 @@ pub fn Device.attempt(edit self, slot: Slot, power: Power) {
         and Flash.program never called)
   }
 
+  claim if fails and power == :steady and flash.lost_no_bit() { was.tries_left(slot) == 0 }
+
   // An attempt is spent once its write has begun, even if the power fails and tears the bit.
   claim if power != :cut_before and was.tries_left(slot) > 0 {
     @counters.attempts(slot) > was.attempts(slot)
@@ -397,10 +399,15 @@ pub fn Device.retire(edit self, slot: Slot, power: Power) {
 
 // Clears one bit of a block that has just been read, and found to have one set.
 fn Device.spend(edit self, block: Block, power: Power) {
+  spec spent = counter.attempts((old @counters).reading(block))
+
+  // Once its write has begun, another bit is spent. On a chip that loses none, it's just the one.
+  claim if power != :cut_before { counter.attempts(@counters.reading(block)) > spent }
   claim if flash.lost_no_bit() {
-    counter.attempts(@counters.reading(block))
-      == counter.attempts((old @counters).reading(block)) + Int(power != :cut_before)
+    counter.attempts(@counters.reading(block)) == spent + Int(power != :cut_before)
   }
+
+  claim no_count_falls(old @counters, @counters)
 
   @program(block, counter.next_word(@counters.reading(block)), power)
 }
@@ -419,6 +426,12 @@ fn Device.program(edit self, block: Block, word: u32, power: Power) {
 
   claim if succeeds or power != :cut_before {
     counter.attempts(@counters.reading(block)) >= flash.block_bits - word.count_ones()
+  }
+
+  // On a chip that loses no bit, no other bit is spent.
+  claim if flash.lost_no_bit() {
+    @counters.reading(block).set
+      == if power == :cut_before { (old @counters).reading(block).set } else { word }
   }
 
   @chip.program(block, word, power) catch failure {
@@ -469,6 +482,7 @@ fn Device.read(edit self, block: Block) {
 
 // Reads a block after a write of `word` has begun. Each of its zeros has to show as spent.
 fn Device.read_back(edit self, block: Block, word: u32) {
+  claim @counters.only_differs_in_block(block, old @counters)
   claim counter.attempts(@counters.reading(block)) >= flash.block_bits - word.count_ones()
 
   @read_expecting(block, spent: ~word)

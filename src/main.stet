@@ -10,11 +10,6 @@ import ./flash { Flash }
 import ./script
 import ./slots { Counters, Slot, switch_block }
 
-// No write asks the chip to turn a zero, or a weak bit, back into a one.
-claim before Flash.program(_, written, word, _) {
-  last Flash.read(block: written) returned reading and (word & ~reading.set) == 0
-}
-
 // No save changes the number of tries, or lowers a slot's count unless its block was erased.
 claim before file_changes.Snapshot.replace_if_unchanged(seen, _, contents, _) {
   last chip_file.decode(saved) returned was
@@ -33,7 +28,7 @@ claim before file_changes.Snapshot.replace_if_unchanged(_, _, _, _) {
 // There's no other way to change a file that exists.
 claim never uses files except [files.read, io.save_new, file_changes.Snapshot.replace_if_unchanged]
 
-// Nothing but an action writes or erases the chip.
+// Nothing but an action writes or erases the chip, so the rules of `Action.perform` cover them all.
 claim never uses Flash.program except [Action.perform]
 claim never uses Flash.erase except [Action.perform]
 

@@ -72,9 +72,9 @@ pub spec fn Counters.is_activated(self, slot: Slot) -> Bool {
 
 // Whether the other blocks are just as they were, down to whether the file has `switches`.
 pub spec fn Counters.only_differs_in_block(self, block: Block, earlier: Counters) -> Bool {
-  (block == switch_block or @switches == earlier.switches) and every slot: Slot {
-    block == slot.block or @reading(slot.block) == earlier.reading(slot.block)
-  }
+  (block == Slot.a.block or @reading(Slot.a.block) == earlier.reading(Slot.a.block))
+    and (block == Slot.b.block or @reading(Slot.b.block) == earlier.reading(Slot.b.block))
+    and (block == switch_block or @switches == earlier.switches)
 }
 
 // Draws a slot's bits from the lowest, with ? for a weak one. It shows one bit for each try, and
