@@ -3,6 +3,7 @@ import arrays
 import sim
 import tasks
 import ./actions { Action }
+import ./faulty_chips { Leaky, OwnPower, Unerased, Unwritten, Worn }
 
 fn Device.left(self) -> (Int, Int) { (@counters.tries_left(:a), @counters.tries_left(:b)) }
 
@@ -12,66 +13,6 @@ fn Device.damage(edit self, block: Block, reading: Reading) {
     arrays.map([Slot.a.block, Slot.b.block, switch_block], held => @chip.read(held, spent: 0))
   blocks[block] = reading
   @chip = Chip.holding(blocks)
-}
-
-// The simulator, except that it loses the power in every write and clears nothing.
-type Unwritten {}
-
-Unwritten is Flash {
-  forward holding, read, erase
-
-  fn program(self, edit _chip: Chip, _block: flash.Block, _word: u32, _power: Power) {
-    fail PowerLost {}
-  }
-}
-
-// The simulator, except that its erases do nothing.
-type Unerased {}
-
-Unerased is Flash {
-  forward holding, read, program
-
-  fn erase(self, edit _chip: Chip, _block: Block, power: Power) {
-    if power != :steady { fail PowerLost {} }
-  }
-}
-
-// The simulator, except that every write gets this power and not the one that it was given.
-type OwnPower { power: Power }
-
-OwnPower is Flash {
-  forward holding, read
-
-  fn program(self, edit chip: Chip, block: flash.Block, word: u32, _power: Power) {
-    chip.program(block, word, @power)
-  }
-
-  fn erase(self, edit chip: Chip, block: flash.Block, _power: Power) { chip.erase(block, @power) }
-}
-
-// The simulator, except that an erase of this block leaves it with only these bits set.
-pub data Worn { block: Block, set: u32 }
-
-pub Worn is Flash {
-  forward holding, read, program
-
-  fn erase(self, edit chip: Chip, block: Block, power: Power) {
-    chip.erase(block, power)
-    if block == @block {
-      chip.program(block, @set, :steady) catch _ {}
-    }
-  }
-}
-
-// The simulator, except that each write also clears the highest bit of its block.
-type Leaky {}
-
-Leaky is Flash {
-  forward holding, read, erase
-
-  fn program(self, edit chip: Chip, block: Block, word: u32, power: Power) {
-    chip.program(block, word & 0x7fff_ffff, power)
-  }
 }
 
 test "each attempt costs one try, with no erase, until the slot is used up" {
@@ -325,45 +266,46 @@ test "a slot isn't retired if the other's last bit has gone weak" {
   expect device.left() == (0, 1) and Flash.program never called
 }
 
-test "a chip that erases after its power was cut stops the device" {
+// Fails unless these steps panic, on a new device with three tries a slot.
+fn expect_panic(steps: fn(edit Device)) {
   sim.allow_panics(1)
   expect tasks.isolated(() => {
     var device = Device(Counters.erased(3))
+    steps(edit device)
+  }) fails tasks.StopReport { reason: :panic, .. }
+}
+
+test "a chip that erases after its power was cut stops the device" {
+  expect_panic((edit device) => {
     device.attempt(:a, :steady) catch _ {}
     with Flash = OwnPower { power: :cut_after } {
       _ = device.reset(:a, :cut_before) catch _ {}
     }
-  }) fails tasks.StopReport { reason: :panic, .. }
+  })
 }
 
 test "a chip that forgets a cleared or torn bit stops the device" {
-  sim.allow_panics(1)
   power = each(Power.steady, :cut_halfway)
-  expect tasks.isolated(() => {
-    var device = Device(Counters.erased(3))
+  expect_panic((edit device) => {
     device.attempt(:a, power) catch Stop.power_lost {}
     device.damage(Slot.a.block, flash.erased)
     device.attempt(:a, :steady) catch _ {}
-  }) fails tasks.StopReport { reason: :panic, .. }
+  })
 }
 
 test "a chip that leaves a torn bit set stops the device" {
-  sim.allow_panics(1)
   power = each(Power.cut_halfway, :cut_after)
-  expect tasks.isolated(() => {
-    var device = Device(Counters.erased(3))
+  expect_panic((edit device) => {
     with Flash = Unwritten {} {
       _ = device.boot(power) catch _ { Slot.a }
     }
-  }) fails tasks.StopReport { reason: :panic, .. }
+  })
 }
 
 test "a chip that ignores a power cut, or makes one up, stops the device" {
-  sim.allow_panics(1)
   (scripted, actual) = each<(Power, Power)>((:cut_halfway, :steady), (:steady, :cut_halfway))
   resets = each(false, true)
-  expect tasks.isolated(() => {
-    var device = Device(Counters.erased(3))
+  expect_panic((edit device) => {
     device.attempt(:a, :steady) catch _ {}  // So a reset has something to erase.
     with Flash = OwnPower { power: actual } {
       if resets {
@@ -372,14 +314,12 @@ test "a chip that ignores a power cut, or makes one up, stops the device" {
         device.attempt(:a, scripted) catch _ {}
       }
     }
-  }) fails tasks.StopReport { reason: :panic, .. }
+  })
 }
 
 test "a chip that reports a write without making it stops the device" {
-  sim.allow_panics(1)
   Flash.program.answer_next(())
-  expect tasks.isolated(() => {
-    var device = Device(Counters.erased(3))
+  expect_panic((edit device) => {
     device.attempt(:a, :steady) catch _ {}
-  }) fails tasks.StopReport { reason: :panic, .. }
+  })
 }

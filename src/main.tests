@@ -3,7 +3,7 @@ import sim
 import server/scenarios { CommandResult, check_all_or_nothing, check_concurrent }
 import server/scenarios { main_host, read_file, remove_file, run_command, set_disk_fault }
 import server/scenarios { start_command, write_file }
-import ./device { Worn }
+import ./faulty_chips { Worn }
 
 // Runs a test's commands on a machine where the file "chip" is a new chip with two tries a slot.
 fn with_chip(scene: fn()) {
