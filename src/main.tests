@@ -202,7 +202,7 @@ test "the file's switch block says which slot is active, and a save keeps it" wi
 // Checks a whole report, by replaying the steps in its first column on a chip with this file.
 fn expect_replay(contents: Str, report: Str) {
   write_file("chip", contents)
-  steps = report.lines().map(line => line[..23]).join("\n")
+  steps = report.lines().map(line => line[..script.step_width]).join("\n")
   expect run_command("chip replay -", input: steps) == printed(report)
 }
 

@@ -121,6 +121,11 @@ spec fn only_resets(steps: [Step], slot: Slot) -> Bool {
   every step in steps { step == Step { action: :reset(slot), power: :steady } }
 }
 
+// The widths of a report's first two columns, with the gap after each. The longest step is
+// `activate b cut halfway`, and the longest outcome is `neither slot has tries left`.
+pub const step_width = 23
+pub const outcome_width = 29
+
 // Runs every step, since the power comes back after a cut. Returns a line for each, with the step,
 // what came of it, both counters' bits, and a mark if b is active.
 pub fn replay(edit device: Device, steps: [Step]) -> Text {
@@ -153,7 +158,7 @@ pub fn replay(edit device: Device, steps: [Step]) -> Text {
     }
 
     outcome = step.action.perform(edit device, step.power).description() catch stop { "{stop}" }
-    report.add("{step.line().pad_end(23)}{outcome.pad_end(29)}")
+    report.add("{step.line().pad_end(step_width)}{outcome.pad_end(outcome_width)}")
     report.add("a={device.counters.bits(:a)} b={device.counters.bits(:b)}")
     report.add(if device.counters.active() == :b { " active=b\n" } else { "\n" })
   }

@@ -141,7 +141,7 @@ fn expect_model(tries: Tries, steps: [Step]) {
   var model = Model { tries, left: Map.of(Slot.all, slot => (slot, Int(tries))) }
   for step in steps {
     line = replay(edit device, [step])
-    expect line[23..52].trim() == model.outcome(step)
+    expect line[step_width..step_width + outcome_width].trim() == model.outcome(step)
     expect line.ends_with(" active=b\n") == (model.active == :b)
     for slot in Slot.all { expect device.counters.tries_left(slot) == model.left[slot] }
   }
