@@ -13,6 +13,28 @@ fn with_chip(scene: fn()) {
   })
 }
 
+// Runs a test's commands on a machine where the file "chip" has these contents.
+fn with_chip_file(contents: Str, scene: fn()) {
+  scenarios.run(main, autostart: false, files: [("chip", contents)], scene)
+}
+
+// The contents of a chip's file. Each block is drawn as in a report: from its lowest bit, with ?
+// for a weak one, and any bit that's left out is set. This doesn't use the program's own encoder.
+fn chip_text(tries: Int, a: Str = "", b: Str = "", switches: Str = "") -> Text {
+  switch_field = if switches == "" { "" } else { `,"switches":` + block_text(switches) }
+  "\{\"tries\":{tries},\"blocks\":[{block_text(a)},{block_text(b)}]{switch_field}}"
+}
+
+fn block_text(bits: Str) -> Text {
+  var spent: u32 = 0, cleared: u32 = 0
+  for bit, mark in bits.bytes {
+    if mark != '1' { spent |= u32(1) << bit }
+    if mark == '0' { cleared |= u32(1) << bit }
+  }
+
+  "\{\"set\":{~spent},\"cleared\":{cleared}}"
+}
+
 fn printed(line: Str) -> CommandResult { CommandResult { stdout: "{line}\n" } }
 
 fn refused(exit_code: u8, message: Str) -> CommandResult {
@@ -54,9 +76,7 @@ fn main_with_worn_b() -> u8 {
 }
 
 test "on a worn chip, an update of the active slot is refused, but not a reset" with scenarios {
-  // Slot b is active, and used up.
-  saved = `{"tries":3,"blocks":[{"set":4294967295,"cleared":0},{"set":4294967288,"cleared":7}],`
-    + `"switches":{"set":4294967294,"cleared":1}}`
+  saved = chip_text(tries: 3, b: "000", switches: "0")  // Slot b is active, and used up.
   scenarios.run(main_with_worn_b, autostart: false, files: [("chip", saved)], () => {
     expect run_command("chip retire b") == printed("0")
     expect run_command("chip activate b") == refused(1, "an erase left bits spent")
@@ -109,8 +129,7 @@ test "a damaged chip file is refused, and left as it is" with scenarios {
     `{"tries":3,"blocks":[{"set":1,"cleared":0}]}`,
     `{"tries":3,"blocks":[{"set":1,"cleared":0},{"set":1,"cleared":0}],"switches":{"set":1}}`,
   )
-  with_chip(() => {
-    write_file("chip", contents)
+  with_chip_file(contents, () => {
     outcome = run_command("chip {each("pick", "reset a")}")
     expect outcome.exit_code == 2 and outcome.stderr.contains("isn't a chip file")
     expect read_file("chip") == contents
@@ -163,10 +182,11 @@ test "boots that are torn in separate runs use up both slots" with scenarios {
   })
 }
 
+// This test and the next spell out the saved file, so that a change to its form can't go unnoticed.
 test "a weak bit in the file is a spent attempt, and only a write changes the file" with scenarios {
   torn = `{"tries":3,"blocks":[{"set":4294967294,"cleared":0},{"set":4294967288,"cleared":3}]}`
-  with_chip(() => {
-    write_file("chip", torn)
+  expect torn == chip_text(tries: 3, a: "?11", b: "00?")
+  with_chip_file(torn, () => {
     expect run_command("chip tries a") == printed("2")
     expect run_command("chip pick") == printed("a")
     expect run_command("chip status") == printed("active=a next=a a=2 b=0")
@@ -186,22 +206,21 @@ test "a weak bit in the file is a spent attempt, and only a write changes the fi
 }
 
 test "the file's switch block says which slot is active, and a save keeps it" with scenarios {
-  switches = `"switches":{"set":4294967294,"cleared":0}`
-  with_chip(() => {
-    blocks = `"blocks":[{"set":4294967295,"cleared":0},{"set":4294967295,"cleared":0}]`
-    write_file("chip", "\{\"tries\":1,{blocks},{switches}}")
+  with_chip_file(chip_text(tries: 1, switches: "?"), () => {
     expect run_command("chip boot") == printed("b")
     expect run_command("chip status") == printed("active=b next=a a=1 b=0")
     expect run_command("chip replay -", input: "boot\n")
       == printed("boot                   slot a                       a=0 b=0 active=b")
     expect run_command("chip status") == printed("active=b next=none a=0 b=0")
-    expect read_file("chip") is some(saved) and saved.contains(switches)
+    expect read_file("chip")
+      == `{"tries":1,"blocks":[{"set":4294967294,"cleared":1},{"set":4294967294,"cleared":1}],`
+        + `"switches":{"set":4294967294,"cleared":0}}`
+        + "\n"
   })
 }
 
-// Checks a whole report, by replaying the steps in its first column on a chip with this file.
-fn expect_replay(contents: Str, report: Str) {
-  write_file("chip", contents)
+// Checks a whole report, by replaying the steps in its first column on the chip.
+fn expect_replay(report: Str) {
   steps = report.lines().map(line => line[..script.step_width]).join("\n")
   expect run_command("chip replay -", input: steps) == printed(report)
 }
@@ -220,9 +239,8 @@ const failed_update = """
   """
 
 test "an update is retired, activated, and given up on" with scenarios {
-  saved = `{"tries":3,"blocks":[{"set":4294967295,"cleared":0},{"set":4294967295,"cleared":0}]}`
-  with_chip(() => {
-    expect_replay(saved, failed_update)
+  with_chip_file(chip_text(tries: 3), () => {
+    expect_replay(failed_update)
     expect run_command("chip status") == printed("active=b next=a a=3 b=0")
     expect run_command("chip retire a") == refused(1, "only slot a has tries left")
     expect run_command("chip activate b") == printed("3")
@@ -245,8 +263,7 @@ const cut_activations = """
   """
 
 test "a cut falls on an activation's switch, or on its erase if the slot is active" with scenarios {
-  saved = `{"tries":3,"blocks":[{"set":4294967294,"cleared":1},{"set":4294967288,"cleared":3}]}`
-  with_chip(() => { expect_replay(saved, cut_activations) })
+  with_chip_file(chip_text(tries: 3, a: "011", b: "00?"), () => expect_replay(cut_activations))
 }
 
 const repeated_activations = """
@@ -260,8 +277,7 @@ const repeated_activations = """
   """
 
 test "on a sound chip, the active slot can be updated again" with scenarios {
-  saved = `{"tries":2,"blocks":[{"set":4294967295,"cleared":0},{"set":4294967295,"cleared":0}]}`
-  with_chip(() => expect_replay(saved, repeated_activations))
+  with_chip_file(chip_text(tries: 2), () => expect_replay(repeated_activations))
 }
 
 const cut_retirements = """
@@ -283,12 +299,10 @@ const cut_retirements = """
   """
 
 test "a retirement can be torn, refused or needless" with scenarios {
-  saved = `{"tries":4,"blocks":[{"set":4294967294,"cleared":0},{"set":4294967293,"cleared":0}]}`
-  with_chip(() => { expect_replay(saved, cut_retirements) })
+  with_chip_file(chip_text(tries: 4, a: "?111", b: "1?11"), () => expect_replay(cut_retirements))
 }
 
 test "there's no limit on switches" with scenarios {
-  saved = `{"tries":1,"blocks":[{"set":4294967295,"cleared":0},{"set":4294967295,"cleared":0}]}`
   there_and_back = """
     activate b             1 try left                   a=1 b=1 active=b
     activate a             1 try left                   a=1 b=1
@@ -299,7 +313,7 @@ test "there's no limit on switches" with scenarios {
     boot                   slot a                       a=0 b=0 active=b
     status                 active=b next=none a=0 b=0   a=0 b=0 active=b
     """
-  with_chip(() => expect_replay(saved, "{there_and_back}\n".repeat(35) + ending))
+  with_chip_file(chip_text(tries: 1), () => expect_replay("{there_and_back}\n".repeat(35) + ending))
 }
 
 const repeated_resets = """
@@ -313,9 +327,9 @@ const repeated_resets = """
   """
 
 test "only the first reset after a boot erases, and each prints the tries left" with scenarios {
-  saved = `{"tries":3,"blocks":[{"set":4294967295,"cleared":0},{"set":4294967295,"cleared":0}]}`
-  with_chip(() => {
-    expect_replay(saved, repeated_resets)
+  saved = chip_text(tries: 3)
+  with_chip_file(saved, () => {
+    expect_replay(repeated_resets)
     expect run_command("chip reset a") == printed("3")
     expect read_file("chip") == saved + "\n"
   })
@@ -362,8 +376,7 @@ const cut_resets = """
   """
 
 test "a cut does nothing to a reset that skips its erase" with scenarios {
-  saved = `{"tries":3,"blocks":[{"set":4294967295,"cleared":0},{"set":4294967295,"cleared":0}]}`
-  with_chip(() => expect_replay(saved, cut_resets))
+  with_chip_file(chip_text(tries: 3), () => expect_replay(cut_resets))
 }
 
 const resets_of_both_slots = """
@@ -380,8 +393,7 @@ const resets_of_both_slots = """
   """
 
 test "a reset goes by its own slot's block, active or not" with scenarios {
-  saved = `{"tries":2,"blocks":[{"set":4294967295,"cleared":0},{"set":4294967295,"cleared":0}]}`
-  with_chip(() => expect_replay(saved, resets_of_both_slots))
+  with_chip_file(chip_text(tries: 2), () => expect_replay(resets_of_both_slots))
 }
 
 const blank_activations = """
@@ -396,8 +408,7 @@ const blank_activations = """
   """
 
 test "an activation erases a blank block, and takes its cut" with scenarios {
-  saved = `{"tries":1,"blocks":[{"set":4294967295,"cleared":0},{"set":4294967295,"cleared":0}]}`
-  with_chip(() => expect_replay(saved, blank_activations))
+  with_chip_file(chip_text(tries: 1), () => expect_replay(blank_activations))
 }
 
 const high_bit_reset = """
@@ -408,8 +419,7 @@ const high_bit_reset = """
   """
 
 test "a reset erases a bit that's cleared beyond the slot's tries" with scenarios {
-  saved = `{"tries":3,"blocks":[{"set":4294967295,"cleared":0},{"set":4294967167,"cleared":128}]}`
-  with_chip(() => expect_replay(saved, high_bit_reset))
+  with_chip_file(chip_text(tries: 3, b: "11111110"), () => expect_replay(high_bit_reset))
 }
 
 const weak_bit_resets = """
@@ -420,8 +430,7 @@ const weak_bit_resets = """
   """
 
 test "a block whose only spent bit is weak isn't blank" with scenarios {
-  saved = `{"tries":3,"blocks":[{"set":4294967295,"cleared":0},{"set":4294967295,"cleared":0}]}`
-  with_chip(() => expect_replay(saved, weak_bit_resets))
+  with_chip_file(chip_text(tries: 3), () => expect_replay(weak_bit_resets))
 }
 
 test "a script with a mistake changes nothing" with scenarios {
