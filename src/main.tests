@@ -509,20 +509,13 @@ fn restore(file: Str, was: Text?) {
   if was is some(contents) { write_file(file, contents) } else { remove_file(file) }
 }
 
-table Concurrent | arguments: Str {
-  attempt        | "chip attempt a"
-  boot           | "chip boot"
-  reset          | "chip reset a"
-  pick           | "chip pick"
-}
-
 test "two commands at once act as if one ran after the other" with scenarios {
   set_time_limit(120s)
-  first = each(Concurrent.all)
-  second = each(Concurrent.all)
+  commands = ["chip attempt a", "chip boot", "chip reset a", "chip pick"]
+  (first, second) = (each(commands), each(commands))
   with_chip(() => {
     expect run_command("chip attempt a") == printed("1")  // So they race for a's last try.
-    check_race(first.arguments, second.arguments)
+    check_race(first, second)
   })
 }
 
@@ -561,20 +554,18 @@ test "of two inits at once, only one makes the chip" with scenarios {
 
 test "whatever fails, the chip file is the old one or the new one" with scenarios {
   set_time_limit(120s)
-  command = each("chip attempt b", "chip boot", "chip reset a", "chip replay script")
+  (spent, command) = each<(Str, Str)>(
+    ("a", "attempt b"),
+    ("a", "boot"),
+    ("a", "reset a"),
+    ("a", "replay script"),
+    ("b", "activate b"),
+    ("b", "retire b"),
+  )
   with_chip(() => {
     write_file("script", "boot cut halfway\nboot\n")
-    expect run_command("chip attempt a") == printed("1")
-    check_all_or_nothing(command, reads: ["chip tries a", "chip tries b"])
-  })
-}
-
-test "whatever fails, an activation or a retirement is saved whole or not at all" with scenarios {
-  set_time_limit(120s)
-  command = each("chip activate b", "chip retire b")
-  with_chip(() => {
-    expect run_command("chip attempt b") == printed("1")
-    check_all_or_nothing(command, reads: ["chip status"])
+    expect run_command("chip attempt {spent}") == printed("1")  // So an erase shows.
+    check_all_or_nothing("chip {command}", reads: ["chip status"])
   })
 }
 
