@@ -20,6 +20,16 @@ test "the counts last from command to command" with scenarios {
   })
 }
 
+test "with one try a slot, an attempt and a boot use the chip up for good" with scenarios {
+  with_chip(() => {
+    expect run_command("new init --tries 1") == CommandResult {}
+    expect run_command("new attempt a") == printed("0")
+    expect run_command("new boot") == printed("b")
+    expect run_command("new init") == refused(2, "\"new\": it already exists")
+    expect run_command("new pick") == refused(1, "neither slot has tries left")
+  })
+}
+
 test "an update that fails to boot falls back to the old slot" with scenarios {
   with_chip(() => {
     expect run_command("chip retire b") == printed("0")
@@ -70,11 +80,12 @@ test "a damaged chip file is refused, and left as it is" with scenarios {
     `{"tries":3}`,
     `{"tries":0,"blocks":[{"set":1,"cleared":0},{"set":1,"cleared":0}]}`,
     `{"tries":3,"blocks":[{"set":1,"cleared":1},{"set":1,"cleared":0}]}`,
+    `{"tries":3,"blocks":[{"set":4294967295,"cleared":1},{"set":4294967295,"cleared":0}]}`,
     `{"tries":3,"blocks":[{"set":1,"cleared":0}]}`,
     `{"tries":3,"blocks":[{"set":1,"cleared":0},{"set":1,"cleared":0}],"switches":{"set":1}}`,
   )
   with_chip_file(contents, () => {
-    outcome = run_command("chip {each("pick", "reset a")}")
+    outcome = run_command("chip {each("pick", "tries a", "reset a")}")
     expect outcome.exit_code == 2 and outcome.stderr.contains("isn't a chip file")
     expect read_file("chip") == contents
   })

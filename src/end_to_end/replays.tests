@@ -48,6 +48,19 @@ test "boots that are torn in separate runs use up both slots" with scenarios {
   })
 }
 
+const cut_attempts = """
+  attempt b cut before   power lost                   a=11 b=?1 active=b
+  attempt a cut halfway  power lost                   a=?1 b=?1 active=b
+  attempt b              0 tries left                 a=?1 b=00 active=b
+  attempt b cut halfway  slot b has no tries left     a=?1 b=00 active=b
+  attempt a cut after    power lost                   a=00 b=00 active=b
+  boot cut halfway       neither slot has tries left  a=00 b=00 active=b
+  """
+
+test "cut attempts use up a chip whose bits were already weak" with scenarios {
+  with_chip_file(chip_text(tries: 2, b: "?1", switches: "?"), () => expect_replay(cut_attempts))
+}
+
 const failed_update = """
   boot                   slot a                       a=011 b=111
   reset a                3 tries left                 a=111 b=111
@@ -123,6 +136,21 @@ const cut_retirements = """
 
 test "a retirement can be torn, refused or needless" with scenarios {
   with_chip_file(chip_text(tries: 4, a: "?111", b: "1?11"), () => expect_replay(cut_retirements))
+}
+
+const cut_room_making = """
+  status                 active=a next=a a=3 b=0      a=111 b=000
+  activate b cut before  power lost                   a=111 b=111
+  activate b cut halfway power lost                   a=111 b=111
+  pick                   slot a                       a=111 b=111
+  activate b cut halfway power lost                   a=111 b=111 active=b
+  boot                   slot b                       a=111 b=011 active=b
+  activate a             3 tries left                 a=111 b=011
+  """
+
+test "with the switch block full, a cut falls on the erase that makes room" with scenarios {
+  saved = chip_text(tries: 3, b: "000", switches: "0".repeat(32))
+  with_chip_file(saved, () => expect_replay(cut_room_making))
 }
 
 test "there's no limit on switches" with scenarios {
