@@ -140,13 +140,13 @@ A save that fails also prints no answer, and exits with 2. Unless the chip's fil
 These five promises are proved.
 
 1. **No boot is free.** `boot` and `attempt` only print an answer once the file has been saved with fewer tries for that slot. A try is spent once its write has begun, even if the power then fails.
-2. **Spent tries stay spent.** A slot's count of attempts, which is its cleared bits plus its weak bits, never goes down unless an erase of its block has begun. That block is only erased if the command, or its script, resets or activates the slot.
+2. **Spent tries stay spent.** A slot's count of attempts, which is its cleared bits plus its weak bits, never goes down, during a run or in what's saved, unless an erase of its block has begun. That block is only erased if the command, or its script, resets or activates the slot.
 3. **The device falls back.** The active slot is chosen if it has a try, and otherwise the other one. A slot that reads as used up is never chosen, and all three blocks are read before each choice.
 4. **An update that's reported is ready to boot.** `activate` only prints an answer once the file has been saved with its slot active, and with all its tries.
 5. **No write asks for the impossible.** None asks the chip to set a bit that was just read as cleared or weak.
 
 ### What the proofs assume
-Nothing is proved about the C simulator, so the proofs start from what its reads show. They hold for any chip that passes these checks, even a worn one. The checks run on every read and write, and the program panics and saves nothing if the chip:
+Nothing is proved about the C simulator, so the proofs start from what its reads show. Apart from those for a sound chip, below, they hold for any chip that passes these checks, even a worn one. The checks run on every read and write, and the program panics and saves nothing if the chip:
 - shows a bit as set that was cleared or weak when it was last read, unless an erase has begun since;
 - shows a bit as set after a write has begun to clear it, even a write that was torn;
 - reports success for a write whose power was cut, or a power cut that wasn't asked for;

@@ -360,7 +360,7 @@ pub fn Device.retire(edit self, slot: Slot, power: Power) {
 
   claim if Flash.program called { @counters.attempts(slot.other()) < @counters.tries }
 
-  // It fails just when its write is cut, or when it would take the device's last try.
+  // A write that's cut fails it. Otherwise it only fails if it would take the device's last try.
   claim if succeeds { power == :steady or Flash.program never called }
   claim if fails {
     (fails Stop.power_lost and power != :steady)
