@@ -1,5 +1,4 @@
 // These tests drive the real C simulator.
-import arrays
 import sim
 import tasks
 import ./actions { Action }
@@ -9,8 +8,11 @@ fn Device.left(self) -> (Int, Int) { (@counters.tries_left(:a), @counters.tries_
 
 // Changes a block behind the device's back.
 fn Device.damage(edit self, block: Block, reading: Reading) {
-  var blocks =
-    arrays.map([Slot.a.block, Slot.b.block, switch_block], held => @chip.read(held, spent: 0))
+  var blocks = [
+    @chip.read(Slot.a.block, 0),
+    @chip.read(Slot.b.block, 0),
+    @chip.read(switch_block, 0),
+  ]
   blocks[block] = reading
   @chip = Chip.holding(blocks)
 }
